@@ -1,0 +1,14 @@
+# Notes
+
+## Open questions
+- **What should the square do with a patch that can't fit it?** A border of three vertices can't reach four corners, and a part that an inner edge cuts off from the rest (an ear) collapses unless it gets a corner. The spec doesn't say. Such a patch is refused with its own reason, and the mesh is never changed silently.
+- **What are the counts of a mesh that isn't a surface?** Borders and handles have no usual meaning where three faces share an edge, or sheets touch at a vertex. The counts are those of the mesh cut apart at those places, and the places are counted too.
+- **Is a disk whose faces disagree about their front acceptable?** It's refused, since some of its faces would come out flipped.
+
+## Rules that must always hold
+1. A map that I'm given has no flipped or collapsed triangle.
+2. My border goes once around the target, on its outline, in the order that it has on the mesh.
+3. A mesh that isn't a disk is refused, and the counts of its pieces, borders and handles are exact.
+4. Each inner vertex is a positive weighted average of its neighbors.
+5. A position that I convert to the other side and back comes home.
+6. The stretch that's reported for a face is what the map does to that face.
