@@ -2,8 +2,14 @@
 
 pub module
 
-import ./src/mesh
+import ./src/edges { Edges }
+import ./src/mesh as meshes
+import ./src/topology as topologies
 
-pub type Mesh = mesh.Mesh
-pub type Face = mesh.Face
-pub type MeshError = mesh.MeshError
+pub type Mesh = meshes.Mesh
+pub type Face = meshes.Face
+pub type MeshError = meshes.MeshError
+pub type Topology = topologies.Topology
+
+// Counts the pieces, borders and handles of any mesh. A vertex that no face uses isn't counted.
+pub fn topology(mesh: Mesh) -> Topology { topologies.count(mesh, Edges.of(mesh.faces)) }

@@ -1,0 +1,127 @@
+import flatten { Face, Topology }
+import random
+import ./samples { grid_faces, joined, moebius_faces, torus_faces }
+
+fn counts(faces: [Face]) -> Text { "{flatten.topology(joined(faces))}" }
+
+test "familiar surfaces have their known counts" {
+  expect counts([]) == "0 pieces, 0 borders, 0 handles"
+  expect counts([[0, 1, 2]]) == "1 piece, 1 border, 0 handles"
+  expect counts([[0, 1, 2], [3, 4, 5]]) == "2 pieces, 2 borders, 0 handles"
+  expect counts([[0, 1, 2], [0, 3, 1], [1, 3, 2], [2, 3, 0]]) == "1 piece, 0 borders, 0 handles"
+  expect counts(grid_faces(4, 2, (x, y) => 4 * y + x % 4)) == "1 piece, 2 borders, 0 handles"
+  expect counts(torus_faces()) == "1 piece, 0 borders, 1 handle"
+  expect counts(torus_faces()[1..]) == "1 piece, 1 border, 1 handle"
+  expect counts(moebius_faces()) == "1 piece, 1 border, 0 handles, 1 twist"
+}
+
+test "a mesh that isn't a surface is counted as if it were cut apart" {
+  expect counts([[0, 1, 2], [0, 3, 4]]) == "2 pieces, 2 borders, 0 handles, 1 pinched vertex"
+  expect counts([[0, 1, 2], [1, 0, 3], [0, 1, 4]])
+    == "3 pieces, 3 borders, 0 handles, 1 branching edge, 2 pinched vertices"
+
+  // This strip's two ends touch at one vertex.
+  expect counts(grid_faces(4, 1, (x, y) => (2 * x + y) % 9))
+    == "1 piece, 1 border, 0 handles, 1 pinched vertex"
+}
+
+test "a face that's listed twice closes up, and a vertex that's unused is ignored" {
+  expect counts([[0, 1, 2], each([0, 1, 2], [2, 1, 0])]) == "1 piece, 0 borders, 0 handles"
+  expect flatten.topology(joined([[2, 5, 9]])).is_disk()
+}
+
+// Each change is made at faces that are far from the others, so its effect on the counts is known.
+type Surgery = hole | handle | twisted_handle
+type Surgeries = List<Surgery> where it.size <= 4
+type Sheets = List<Surgeries> where it.size <= 3
+
+fn operated_sheet(surgeries: [Surgery], first_vertex: Int) -> List<Face> {
+  var faces = grid_faces(13, 6, (x, y) => first_vertex + 14 * y + x)
+  sheet = copy faces
+  for i, surgery in surgeries {
+    near = sheet[2 * (13 + 3 * i + 1)]
+    far = sheet[2 * (4 * 13 + 3 * i + 1)]
+    faces.retain(face => face != near)
+    if surgery is :hole { continue }
+    faces.retain(face => face != far)
+    rims = [near, if surgery is :handle { [far[2], far[1], far[0]] } else { far }]
+    faces.append(grid_faces(3, 1, (x, y) => rims[y][x % 3]))
+  }
+
+  faces
+}
+
+test "holes and handles are counted however the faces are ordered and wound" (
+  sheets: Sheets,
+  seed: u8,
+) {
+  var faces = List<Face>(), expected = Topology { pieces: sheets.size, borders: 0, handles: 0 }
+  for i, surgeries in sheets {
+    faces.append(operated_sheet(surgeries, 100 * i))
+    holes = surgeries.count(surgery => surgery is :hole)
+    expected.borders += 1 + holes
+    expected.handles += surgeries.size - holes
+    if surgeries.has(:twisted_handle) {
+      expected.handles -= 1
+      expected.twists += 2
+    }
+  }
+
+  var rng = random.new(seed)
+  rng.shuffle(edit faces)
+  for edit face in faces { face.swap(0, rng.below(3)) }
+  expect flatten.topology(joined(faces)) == expected
+}
+
+// The textbook's definition: a connected surface with a border, whose Euler characteristic is 1.
+fn is_disk_by_definition(faces: [Face]) -> Bool {
+  vertices = Set.of(faces.flat_map(face => copy face[..])).keys()
+  var faces_at = Map<(Int, Int), Int>()
+  for [a, b, c] in faces {
+    for (p, q) in [(a, b), (b, c), (c, a)] { faces_at.increment((min(p, q), max(p, q))) }
+  }
+
+  faces_at.all((_, count) => count <= 2)
+    and faces_at.any((_, count) => count == 1)
+    and is_connected(faces)
+    and vertices.all(vertex => is_connected(faces.filter(face => face.has(vertex))))
+    and vertices.size - faces_at.size + faces.size == 1
+}
+
+fn is_connected(faces: [Face]) -> Bool {
+  var reached: List<Face> = [faces[0]]
+  for _ in faces {
+    reached = faces.filter(face => reached.any(other => face.count(v => other.has(v)) >= 2))
+  }
+
+  reached.size == faces.size
+}
+
+fn possible_faces(vertices: Size) -> List<Face> {
+  var faces = List<Face>()
+  for c in 0..vertices {
+    for b in 0..c {
+      for a in 0..b { faces.push([a, b, c]) }
+    }
+  }
+
+  faces
+}
+
+test "every mesh on five vertices is a disk just when the definition says so" {
+  possible = possible_faces(5)
+  for choice in 0..1 << possible.size {
+    var faces = List<Face>()
+    for i, face in possible {
+      if ((choice >> i) & 1) == 1 { faces.push(face) }
+    }
+
+    expect flatten.topology(joined(faces)).is_disk() == is_disk_by_definition(faces)
+  }
+}
+
+test "so is a generated mesh on seven" (picks: List<u8>) {
+  possible = possible_faces(7)
+  faces = picks.first_items(9).map(pick => possible[Int(pick) % possible.size])
+  expect flatten.topology(joined(faces)).is_disk() == is_disk_by_definition(faces)
+}
