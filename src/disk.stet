@@ -1,0 +1,33 @@
+// Accepts a mesh that's a disk, and traces its border.
+import ./edges { Edges, Side }
+import ./mesh { Mesh }
+import ./refusal { Refusal }
+import ./topology
+
+pub type Disk {
+  pub readonly edges: Edges,
+  // Counterclockwise as seen from the front, starting from the lowest index.
+  pub readonly border: List<Int>,
+}
+
+pub fn Disk.of(mesh: Mesh) -> Disk fails Refusal {
+  edges = Edges.of(mesh.faces)
+  counts = topology.count(mesh, edges)
+  if not counts.is_disk() { fail :not_a_disk(counts) }
+  for (one, other) in edges.inner {
+    if one.from == other.from { fail :mixed_winding(one.face(), other.face()) }
+  }
+
+  Disk { border: trace_border(edges.open), edges }
+}
+
+fn trace_border(sides: [Side]) -> List<Int> {
+  next = Map.of(sides, side => (side.from, side.to))
+  var vertex = next.keys().min() else panic("a disk has a border"), border = List<Int>()
+  for _ in sides {
+    border.push(vertex)
+    vertex = next.get(vertex) else panic("a disk's border is a loop")
+  }
+
+  border
+}
