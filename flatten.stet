@@ -2,16 +2,62 @@
 
 pub module
 
+import vectors { Vec2 }
+import ./src/averages
+import ./src/disk { Disk }
 import ./src/edges { Edges }
+import ./src/frame { Frame }
+import ./src/layout { Layout, goes_once_around, is_upright, snap }
 import ./src/mesh as meshes
+import ./src/outline as outlines
 import ./src/refusal
 import ./src/topology as topologies
+import ./src/weights
 
 pub type Mesh = meshes.Mesh
 pub type Face = meshes.Face
 pub type MeshError = meshes.MeshError
 pub type Topology = topologies.Topology
+pub type Outline = outlines.Outline
 pub type Refusal = refusal.Refusal
+
+// A patch that has been laid flat, with no face flipped or collapsed.
+pub type FlatMap { layout: Layout }
 
 // Counts the pieces, borders and handles of any mesh. A vertex that no face uses isn't counted.
 pub fn topology(mesh: Mesh) -> Topology { topologies.count(mesh, Edges.of(mesh.faces)) }
+
+// Spaces the mesh's border around the outline, and puts each inner vertex at a positive weighted
+// average of its neighbors.
+pub fn onto(mesh: Mesh, outline: Outline) -> FlatMap fails Refusal {
+  claim if succeeds {
+    every face in mesh.faces { is_upright(result.points(), face) }
+  }
+
+  claim if succeeds { goes_once_around(result.points(), result.border()) }
+
+  disk = Disk.of(mesh)
+  frame = Frame.around(mesh)
+  positions = mesh.vertices.map(vertex => frame.local(vertex))
+  border = outlines.place_border(disk, positions, outline)
+
+  var points: List<Vec2<F64>?> = List.filled(positions.size, none)
+  for (vertex, point) in border { points[vertex] = point }
+  averages.solve(weights.mean_value(positions, mesh.faces, disk.edges.inner), edit points)
+
+  snapped = points.map(point => point.map(p => snap(p)))
+  layout = Layout.new(snapped, mesh.faces, border.map(((vertex, _)) => vertex)) catch folded {
+    fail :folded(folded.face)
+  }
+
+  FlatMap { layout }
+}
+
+// The flat coordinates of each vertex, or none for one that no face uses.
+pub fn FlatMap.points(self) -> [Vec2<F64>?] { @layout.points }
+
+// The flat coordinates of a face's three corners.
+pub fn FlatMap.triangle(self, face: Int) -> [Vec2<F64>; 3] { @layout.triangle(face) }
+
+// The border's vertices, counterclockwise from the circle's rightmost point.
+pub fn FlatMap.border(self) -> [Int] { @layout.border }

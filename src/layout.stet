@@ -1,4 +1,5 @@
 // The last check of a flat map. It uses exact arithmetic on the very floats that the caller gets.
+import arrays
 import vectors { Vec2, vec2 }
 import ./mesh { Face }
 
@@ -65,6 +66,10 @@ pub fn Layout.new(
   }
 
   Layout { points, faces, border }
+}
+
+pub fn Layout.triangle(self, face: Int) -> [Vec2<F64>; 3] {
+  arrays.map(@faces[face], vertex => @points[vertex] else panic("a face's corners are placed"))
 }
 
 fn has_positive_area(points: [Vec2<F64>?], face: Face) -> Bool {

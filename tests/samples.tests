@@ -1,5 +1,7 @@
 // Meshes that the tests share.
 import flatten { Face, Mesh }
+import math { tau }
+import random
 import vectors { Vec3, vec3 }
 
 pub fn mesh_of(vertices: [Vec3<F64>], faces: [Face]) -> Mesh {
@@ -29,4 +31,55 @@ pub fn torus_faces() -> List<Face> { grid_faces(4, 4, (x, y) => y % 4 * 4 + x % 
 
 pub fn moebius_faces() -> List<Face> {
   grid_faces(4, 1, (x, y) => if x == 4 { 1 - y } else { 2 * x + y })
+}
+
+// A grid whose corners are placed by `position`, which is given two numbers from 0 to 1.
+pub fn sheet(columns: Size, rows: Size, position: fn(F64, F64) -> Vec3<F64>) -> Mesh {
+  vertices = List.filled_by((columns + 1) * (rows + 1), i => {
+    position(F64(i % (columns + 1)) / F64(columns), F64(i / (columns + 1)) / F64(rows))
+  })
+
+  mesh_of(vertices, grid_faces(columns, rows, (x, y) => y * (columns + 1) + x))
+}
+
+// Rings around vertex 0. `profile` gives a ring's radius and height, from its number.
+pub fn revolved(spokes: Size, rings: Size, profile: fn(F64) -> (F64, F64)) -> Mesh {
+  var vertices: List<Vec3<F64>> = [vec3(0.0, 0.0, profile(0.0).1)]
+  for ring in 1..=rings {
+    (radius, height) = profile(F64(ring))
+    for spoke in 0..spokes {
+      angle = tau * F64(spoke) / F64(spokes)
+      vertices.push(vec3(radius * angle.cos(), radius * angle.sin(), height))
+    }
+  }
+
+  var faces = grid_faces(rings - 1, spokes, (ring, spoke) => 1 + ring * spokes + spoke % spokes)
+  for spoke in 0..spokes { faces.push([0, 1 + spoke, 1 + (spoke + 1) % spokes]) }
+  mesh_of(vertices, faces)
+}
+
+// A disk that's grown at random from one face, with its vertices scattered through a cube.
+pub fn crumpled(seed: u16, steps: Size) -> Mesh {
+  var rng = random.new(seed)
+  var faces: List<Face> = [[0, 1, 2]]
+  var border: List<Int> = [0, 1, 2]
+  var size = 3
+  for _ in 0..steps {
+    at = rng.below(border.size)
+    (a, b, c) = (border[at], border[(at + 1) % border.size], border[(at + 2) % border.size])
+    if rng.below(4) == 0 {
+      [p, q, r] = faces.swap_remove(rng.below(faces.size))
+      faces.extend([[p, q, size], [q, r, size], [r, p, size]])
+      size += 1
+    } else if rng.below(3) > 0 and not faces.any(face => face.has(a) and face.has(c)) {
+      faces.push([c, b, a])
+      border.retain(vertex => vertex != b)
+    } else {
+      faces.push([b, a, size])
+      border.insert(at + 1, size)
+      size += 1
+    }
+  }
+
+  mesh_of(List.filled_by(size, _ => vec3(rng.float(), rng.float(), rng.float())), faces)
 }

@@ -1,0 +1,28 @@
+// Moves and scales a patch to about unit size, so that its lengths and areas neither overflow nor
+// underflow, whatever its units are.
+import vectors { Vec3 }
+import extra/space { Bounds }
+import ./mesh { Mesh }
+
+// A local length of 1 is 2^exponent in the mesh's units. Scaling by that doesn't round.
+pub type Frame { origin: Vec3<F64>, exponent: Int }
+
+pub fn Frame.around(mesh: Mesh) -> Frame {
+  var box = Bounds<F64>.empty()
+  for face in mesh.faces {
+    for vertex in face { box = box.expand_to_point(mesh.vertices[vertex]) }
+  }
+
+  // With this origin no coordinate grows, so small details near zero keep their digits.
+  origin = box.closest_point(Vec3.zero())
+  reach = max((box.low - origin).max_abs_component(), (box.high - origin).max_abs_component())
+  Frame { origin, exponent: reach.frexp().1 }
+}
+
+pub fn Frame.local(self, position: Vec3<F64>) -> Vec3<F64> {
+  (position - @origin).map(x => x.ldexp(-@exponent))
+}
+
+// The distance between two local positions, for uses that divide by it. Vertices that coincide are
+// taken to be very slightly apart.
+pub fn edge_length(a: Vec3<F64>, b: Vec3<F64>) -> F64 { max((a - b).length(), 1e-12) }

@@ -1,0 +1,70 @@
+import flatten { Mesh }
+import vectors { vec2, vec3 }
+import ./plain { plain_circle, plain_points, thinnest }
+import ./rules { expect_sound, point }
+import ./samples { crumpled, joined, mesh_of, revolved, sheet }
+
+test "the border is spaced by length, from the circle's rightmost point" {
+  // The sides are 3, 5 and 4 long, so the corners are at 0, 90 and 240 degrees.
+  mesh = mesh_of([vec3(0.0, 0.0, 0.0), vec3(3.0, 0.0, 0.0), vec3(0.0, 0.0, 4.0)], [[0, 1, 2]])
+  [a, b, c] = flatten.onto(mesh, :circle).triangle(0)
+  expect a == vec2(1.0, 0.5) and b == vec2(0.5, 1.0)
+  expect (c - vec2(0.25, 0.5 - 3.0.sqrt() / 4.0)).length() < 1e-15
+}
+
+test "a patch that's already a flat circle keeps its shape" {
+  mesh = revolved(12, 5, ring => (ring * ring / 50.0, 0.0))
+  map = flatten.onto(mesh, :circle)
+  for vertex, position in mesh.vertices {
+    expect (point(map, vertex) - position.xy() - vec2(0.5, 0.5)).length() < 1e-14
+  }
+}
+
+test "a crumpled disk lies where the plain solve puts it" (seed: u16, steps: u8) {
+  expect_plain_answer(crumpled(seed, steps))
+}
+
+test "so does one whose thinnest face is about as high as a rounding error" {
+  expect_plain_answer(crumpled(0, 105))
+}
+
+// Some crumpled disks are in effect long, thin tubes. One may only be refused if the plain solve
+// agrees that it has a face that's too thin for floats.
+fn expect_plain_answer(mesh: Mesh) {
+  expected = plain_points(mesh, plain_circle(mesh))
+  map = flatten.onto(mesh, :circle) catch :folded(_) {
+    expect thinnest(mesh, expected) < 1e-14
+    return
+  }
+
+  expect_sound(mesh, map, :circle)
+  for vertex, flat in expected { expect (point(map, vertex) - flat).length() < 1e-9 }
+}
+
+test "the mesh's units and position make no difference" {
+  map = flatten.onto(sheet(4, 4, (x, y) => vec3(0.0, x + y * y, y)), :circle)
+  scale = 1.0.ldexp(each(-1060, -500, 0, 1022))
+  far = each(0.0, -1e300)
+  moved = sheet(4, 4, (x, y) => vec3(far, scale * (x + y * y), scale * y))
+  expect flatten.onto(moved, :circle).points() == map.points()
+}
+
+test "a vertex that no face uses has no flat point" {
+  map = flatten.onto(joined([[1, 3, 4]]), :circle)
+  expect map.points().map(flat => flat is not none) == [false, true, false, true, true]
+}
+
+test "a face with no area on the surface gets some in the map" {
+  plain = sheet(4, 4, (x, y) => vec3(x, y, x * y))
+  [a, b, c] = plain.faces[each(0..32)]
+  var vertices = copy plain.vertices
+  vertices[a] = vertices[b].mix(vertices[c], each(0.0, 0.5, 1.0))
+  mesh = mesh_of(vertices, plain.faces)
+  expect_sound(mesh, flatten.onto(mesh, :circle), :circle)
+}
+
+test "a deep sock lies flat, and one that's too deep for floats is refused" {
+  sock = revolved(12, 60, ring => (1.0, ring / 2.0))
+  expect_sound(sock, flatten.onto(sock, :circle), :circle)
+  expect flatten.onto(revolved(12, 120, ring => (1.0, ring / 2.0)), :circle) fails :folded(_)
+}

@@ -1,0 +1,69 @@
+// A slow, plain version of the solve, from the textbook.
+import flatten { Mesh }
+import math { tau }
+import vectors { Vec2, vec2 }
+
+// Spaces the border around the circle by length, from its vertex with the lowest index.
+pub fn plain_circle(mesh: Mesh) -> Map<Int, Vec2<F64>> {
+  sides = Set.of(mesh.faces.flat_map(([a, b, c]) => [(a, b), (b, c), (c, a)]))
+  next = Map.of_pairs(sides.keys().filter(((a, b)) => not sides.has((b, a))))
+  var vertex = next.keys().min() else panic("no border"), distances = Map<Int, F64>(), total = 0.0
+  while not distances.has(vertex) {
+    distances[vertex] = total
+    following = next.get(vertex) else panic("the border is broken")
+    total += (mesh.vertices[following] - mesh.vertices[vertex]).length()
+    vertex = following
+  }
+
+  Map.of_pairs(distances.map((each_vertex, distance) => {
+    angle = tau * distance / total
+    (each_vertex, vec2(1.0 + angle.cos(), 1.0 + angle.sin()).scale(0.5))
+  }))
+}
+
+// Given the border's points, puts each other vertex at its mean value average.
+pub fn plain_points(mesh: Mesh, border: Map<Int, Vec2<F64>>) -> List<Vec2<F64>> {
+  size = mesh.vertices.size
+  var rows = List.filled(size, List.filled(size + 2, 0.0))
+  for [a, b, c] in mesh.faces {
+    for (vertex, one, other) in [(a, b, c), (b, c, a), (c, a, b)] {
+      (u, v) =
+        (mesh.vertices[one] - mesh.vertices[vertex], mesh.vertices[other] - mesh.vertices[vertex])
+      tangent = ((u.dot(v) / (u.length() * v.length())).acos() / 2.0).tan()
+      for (neighbor, length) in [(one, u.length()), (other, v.length())] {
+        rows[vertex][vertex] += tangent / length
+        rows[vertex][neighbor] -= tangent / length
+      }
+    }
+  }
+
+  for vertex, point in border {
+    rows[vertex] =
+      List.filled_by(size, i => if i == vertex { 1.0 } else { 0.0 }) + [point.x, point.y]
+  }
+
+  for pivot in 0..size {
+    unit_row = rows[pivot].map(entry => entry / rows[pivot][pivot])
+    for edit row in rows {
+      factor = row[pivot]
+      if factor == 0.0 { continue }
+      for column in pivot..size + 2 { row[column] -= factor * unit_row[column] }
+    }
+
+    rows[pivot] = unit_row
+  }
+
+  rows.map(row => vec2(row[size], row[size + 1]))
+}
+
+// The least height of any face's flat triangle.
+pub fn thinnest(mesh: Mesh, points: [Vec2<F64>]) -> F64 {
+  var least = F64.infinity()
+  for [a, b, c] in mesh.faces {
+    (p, q, r) = (points[a], points[b], points[c])
+    longest = max((p - q).length(), max((q - r).length(), (r - p).length()))
+    least = min(least, if longest == 0.0 { 0.0 } else { (q - p).cross(r - p) / longest })
+  }
+
+  least
+}
