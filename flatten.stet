@@ -39,7 +39,7 @@ pub fn onto(mesh: Mesh, outline: Outline) -> FlatMap fails Refusal {
   disk = Disk.of(mesh)
   frame = Frame.around(mesh)
   positions = mesh.vertices.map(vertex => frame.local(vertex))
-  border = outlines.place_border(disk, positions, outline)
+  border = outlines.place_border(disk, positions, mesh.faces, outline)
 
   var points: List<Vec2<F64>?> = List.filled(positions.size, none)
   for (vertex, point) in border { points[vertex] = point }
@@ -59,5 +59,5 @@ pub fn FlatMap.points(self) -> [Vec2<F64>?] { @layout.points }
 // The flat coordinates of a face's three corners.
 pub fn FlatMap.triangle(self, face: Int) -> [Vec2<F64>; 3] { @layout.triangle(face) }
 
-// The border's vertices, counterclockwise from the circle's rightmost point.
+// The border's vertices, counterclockwise from the circle's rightmost point or the square's (0, 0).
 pub fn FlatMap.border(self) -> [Int] { @layout.border }

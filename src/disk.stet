@@ -21,6 +21,13 @@ pub fn Disk.of(mesh: Mesh) -> Disk fails Refusal {
   Disk { border: trace_border(edges.open), edges }
 }
 
+// The inner edges that join two border vertices, as pairs of indexes into the border.
+pub fn Disk.chords(self) -> List<(Int, Int)> {
+  var place_of = Map<Int, Int>()
+  for place, vertex in @border { place_of[vertex] = place }
+  @edges.inner.filter_map(((side, _)) => (try place_of.get(side.from), try place_of.get(side.to)))
+}
+
 fn trace_border(sides: [Side]) -> List<Int> {
   next = Map.of(sides, side => (side.from, side.to))
   var vertex = next.keys().min() else panic("a disk has a border"), border = List<Int>()

@@ -22,7 +22,3 @@ pub fn Frame.around(mesh: Mesh) -> Frame {
 pub fn Frame.local(self, position: Vec3<F64>) -> Vec3<F64> {
   (position - @origin).map(x => x.ldexp(-@exponent))
 }
-
-// The distance between two local positions, for uses that divide by it. Vertices that coincide are
-// taken to be very slightly apart.
-pub fn edge_length(a: Vec3<F64>, b: Vec3<F64>) -> F64 { max((a - b).length(), 1e-12) }

@@ -1,11 +1,14 @@
 // Spaces a border around the target, in proportion to the lengths of its edges.
 import math { tau }
 import vectors { Vec2, Vec3, vec2 }
+import ./corners
 import ./disk { Disk }
-import ./frame { edge_length }
+import ./measures { corner_angle, edge_length }
+import ./mesh { Face }
+import ./refusal { Refusal }
 
 // The target fills the unit square, which runs from (0, 0) to (1, 1).
-pub type Outline = circle
+pub type Outline = circle | square
 
 // No edge gets much less than this share of the outline. Three points that are far closer together
 // on the circle would round to a straight line.
@@ -15,15 +18,46 @@ const least_share = 1e-6
 pub fn place_border(
   disk: Disk,
   positions: [Vec3<F64>],
+  faces: [Face],
   outline: Outline,
-) -> List<(Int, Vec2<F64>)> {
-  lengths = edge_lengths(disk.border, positions)
+) -> List<(Int, Vec2<F64>)> fails Refusal {
+  border = disk.border
+  lengths = edge_lengths(border, positions)
+  turns = starts(lengths)
   match outline {
-    :circle => {
-      turns = starts(lengths)
-      List.filled_by(turns.size, i => (disk.border[i], on_circle(turns[i])))
+    :circle => List.filled_by(border.size, place => (border[place], on_circle(turns[place])))
+    :square => around_square(
+      border,
+      lengths,
+      corners.choose(disk, angles_at(border, positions, faces), turns),
+    )
+  }
+}
+
+// Each side is spaced on its own, so that a vertex lands on each corner and the square is filled.
+fn around_square(border: [Int], lengths: [F64], corner_places: [Int; 4]) -> List<(Int, Vec2<F64>)> {
+  var placed = List<(Int, Vec2<F64>)>()
+  for side, first in corner_places {
+    count = (corner_places[(side + 1) % 4] - first).floor_mod(border.size)
+    places = List.filled_by(count, i => (first + i) % border.size)
+    for i, along in starts(places.map(place => lengths[place])) {
+      placed.push((border[places[i]], on_square(side, along)))
     }
   }
+
+  placed
+}
+
+// The angle that the surface makes at each border vertex, which is the sum of its faces' angles.
+fn angles_at(border: [Int], positions: [Vec3<F64>], faces: [Face]) -> List<F64> {
+  var angles = Map.of(border, vertex => (vertex, 0.0))
+  for face in faces {
+    for corner, vertex in face {
+      if edit angles.get(vertex) is some(angle) { angle += corner_angle(positions, face, corner) }
+    }
+  }
+
+  angles.values()
 }
 
 fn edge_lengths(border: [Int], positions: [Vec3<F64>]) -> List<F64> {
@@ -48,4 +82,8 @@ fn starts(lengths: [F64]) -> List<F64> {
 
 fn on_circle(turns: F64) -> Vec2<F64> {
   vec2(0.5 + (tau * turns).cos() / 2.0, 0.5 + (tau * turns).sin() / 2.0)
+}
+
+fn on_square(side: Int, along: F64) -> Vec2<F64> {
+  [vec2(along, 0.0), vec2(1.0, along), vec2(1.0 - along, 1.0), vec2(0.0, 1.0 - along)][side]
 }

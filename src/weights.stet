@@ -3,7 +3,7 @@ import math { pi }
 import vectors { Vec3 }
 import ./averages { Link }
 import ./edges { Side }
-import ./frame { edge_length }
+import ./measures { corner_angle, edge_length }
 import ./mesh { Face }
 
 // A face with no area would get weights of 0 or infinity, and collapse in the map. So angles are
@@ -17,9 +17,7 @@ pub fn mean_value(positions: [Vec3<F64>], faces: [Face], inner: [(Side, Side)]) 
   var tangents = List<F64>()
   for face in faces {
     for k in 0..3 {
-      corner = positions[face[k]]
-      angle =
-        angle_between(positions[face[(k + 1) % 3]] - corner, positions[face[(k + 2) % 3]] - corner)
+      angle = corner_angle(positions, face, k)
       tangents.push((angle.clamp(least_angle, pi - least_angle) / 2.0).tan())
     }
   }
@@ -42,6 +40,3 @@ pub fn mean_value(positions: [Vec3<F64>], faces: [Face], inner: [(Side, Side)]) 
 
   links
 }
-
-// Unlike extra/space's, this gives a number when an edge has no length.
-fn angle_between(u: Vec3<F64>, v: Vec3<F64>) -> F64 { u.cross(v).length().atan2(u.dot(v)) }

@@ -26,6 +26,7 @@ pub fn expect_sound(mesh: Mesh, map: FlatMap, outline: Outline) {
     turns += from.cross(to).atan2(from.dot(to)).floor_mod(tau) / tau
     match outline {
       :circle => expect from.length().is_near(0.5, 1e-15)
+      :square => expect from.max_abs_component() == 0.5 and (from.x == to.x or from.y == to.y)
     }
   }
 

@@ -58,8 +58,9 @@ pub fn revolved(spokes: Size, rings: Size, profile: fn(F64) -> (F64, F64)) -> Me
   mesh_of(vertices, faces)
 }
 
-// A disk that's grown at random from one face, with its vertices scattered through a cube.
-pub fn crumpled(seed: u16, steps: Size) -> Mesh {
+// A disk that's grown at random from one face, with its vertices scattered through a cube. With
+// higher odds of closing a gap, it has a shorter border and fewer ears.
+pub fn crumpled(seed: u16, steps: Size, closing_odds: Size = 2) -> Mesh {
   var rng = random.new(seed)
   var faces: List<Face> = [[0, 1, 2]]
   var border: List<Int> = [0, 1, 2]
@@ -71,7 +72,8 @@ pub fn crumpled(seed: u16, steps: Size) -> Mesh {
       [p, q, r] = faces.swap_remove(rng.below(faces.size))
       faces.extend([[p, q, size], [q, r, size], [r, p, size]])
       size += 1
-    } else if rng.below(3) > 0 and not faces.any(face => face.has(a) and face.has(c)) {
+    } else if rng.below(closing_odds + 1) > 0
+        and not faces.any(face => face.has(a) and face.has(c)) {
       faces.push([c, b, a])
       border.retain(vertex => vertex != b)
     } else {
@@ -82,4 +84,16 @@ pub fn crumpled(seed: u16, steps: Size) -> Mesh {
   }
 
   mesh_of(List.filled_by(size, _ => vec3(rng.float(), rng.float(), rng.float())), faces)
+}
+
+// A wheel around vertex 0, with a face sticking out from each edge of its rim.
+pub fn star(points: Size) -> Mesh {
+  wheel = revolved(points, 1, ring => (ring, 0.0))
+  var vertices = copy wheel.vertices, faces = copy wheel.faces
+  for [_, a, b] in wheel.faces {
+    faces.push([b, a, vertices.size])
+    vertices.push(wheel.vertices[a] + wheel.vertices[b])
+  }
+
+  mesh_of(vertices, faces)
 }

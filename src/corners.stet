@@ -1,0 +1,94 @@
+// Chooses the four border vertices that go to the square's corners. A place is an index into the
+// border.
+import math { pi }
+import ./disk { Disk }
+import ./refusal { Refusal }
+
+// The places between the ends of a chord, if no other chord ends among them. With no corner in an
+// ear, its chord would lie along a side of the square, and the ear would collapse. There's an ear
+// on each side of any chord, so a corner in each ear keeps every chord off the sides.
+type Ear = List<Int>
+
+// Returns four places in order, with one in each ear. `angles` has the surface's angle at each
+// place, and `turns` says how far around the border it is, from 0 to 1.
+pub fn choose(disk: Disk, angles: [F64], turns: [F64]) -> [Int; 4] fails Refusal {
+  if disk.border.size < 4 { fail :three_vertex_border }
+  ears = find_ears(disk)
+  if ears.size > 4 { fail :too_many_ears(ears.size) }
+
+  var ear_at: List<Int?> = List.filled(angles.size, none)
+  for number, ear in ears {
+    for place in ear { ear_at[place] = number }
+  }
+
+  places = candidates(ears, angles, turns)
+  var best: [Int; 4]? = none, least = F64.infinity()
+  for a in 0..places.size {
+    for b in a + 1..places.size {
+      for c in b + 1..places.size {
+        for d in c + 1..places.size {
+          corners = [places[a], places[b], places[c], places[d]]
+          price = cost(corners, angles, turns)
+          if price < least and reaches_every_ear(ears.size, corners, ear_at) {
+            (best, least) = (corners, price)
+          }
+        }
+      }
+    }
+  }
+
+  best else panic("each ear has a candidate, and there are at least four")
+}
+
+fn reaches_every_ear(ear_count: Size, corners: [Int; 4], ear_at: [Int?]) -> Bool {
+  for ear in 0..ear_count {
+    if not corners.any(place => ear_at[place] == ear) { return false }
+  }
+
+  true
+}
+
+fn find_ears(disk: Disk) -> List<Ear> {
+  size = disk.border.size
+  chords = Set.of(disk.chords().flat_map(((a, b)) => [(a, b), (b, a)]))
+  var ends = chords.map(((a, _)) => a).sorted(), ears = List<Ear>()
+  ends.dedup()
+  for i, start in ends {
+    end = ends[(i + 1) % ends.size]
+    if chords.has((start, end)) {
+      ears.push(List.filled_by((end - start).floor_mod(size) - 1, k => (start + 1 + k) % size))
+    }
+  }
+
+  ears
+}
+
+// The few places that are worth trying: the sharpest of all, the sharpest in each ear, and some
+// that are evenly spread.
+fn candidates(ears: [Ear], angles: [F64], turns: [F64]) -> List<Int> {
+  var places = List.filled_by(angles.size, place => place)
+  places.sort_by(place => angles[place])
+  places.truncate(8)
+  places.extend(ears.filter_map(ear => ear.min_by(place => angles[place])))
+  for sixteenths in 0..16 {
+    // This is the last place before the mark, or one that's on it but for rounding.
+    places.push(turns.partition_point(turn => turn < F64(sixteenths) / 16.0 + 1e-9) - 1)
+  }
+
+  places.sort()
+  places.dedup()
+  places
+}
+
+// Favors corners that are sharp on the surface, up to a right angle, and sides of equal length. The
+// 12 is just low enough that a rectangle keeps its own corners, however long it is.
+fn cost(corners: [Int; 4], angles: [F64], turns: [F64]) -> F64 {
+  var total = 0.0
+  for k, place in corners {
+    next = if k < 3 { turns[corners[k + 1]] } else { turns[corners[0]] + 1.0 }
+    excess = next - turns[place] - 0.25
+    total += max(angles[place], pi / 2.0) + 12.0 * excess * excess
+  }
+
+  total
+}

@@ -1,0 +1,80 @@
+import flatten { Mesh }
+import vectors { vec2, vec3 }
+import ./plain { plain_circle }
+import ./rules { expect_sound, point }
+import ./samples { crumpled, joined, mesh_of, revolved, sheet, star }
+
+test "a flat rectangle is just scaled, however long it is" {
+  length = each(1.0, 3.0, 1000.0)
+  mesh = sheet(16, 3, (x, y) => vec3(length * x * x, y, 0.0))
+  map = flatten.onto(mesh, :square)
+  expect map.border()[0] == 0
+  for vertex, position in mesh.vertices {
+    expect (point(map, vertex) - vec2(position.x / length, position.y)).length() < 1e-12
+  }
+}
+
+test "a round border is cut into four equal sides" {
+  mesh = revolved(64, 3, ring => (ring, ring * ring))
+  map = flatten.onto(mesh, :square)
+  expect_sound(mesh, map, :square)
+  corners = [0, 16, 32, 48].map(place => point(map, map.border()[place]))
+  expect corners == [vec2(0.0, 0.0), vec2(1.0, 0.0), vec2(1.0, 1.0), vec2(0.0, 1.0)]
+}
+
+test "an ear gets a corner even if it's blunt and others are sharp" {
+  plain = sheet(6, 6, (x, y) => vec3(x, y, 0.0))
+  mesh = mesh_of(plain.vertices + [vec3(0.4, -0.001, 0.0)], plain.faces + [[3, 2, 49]])
+  map = flatten.onto(mesh, :square)
+  expect_sound(mesh, map, :square)
+  expect (point(map, 49) - vec2(0.5, 0.5)).abs() == vec2(0.5, 0.5)
+}
+
+test "a patch that can't fit the square is refused, and still fits the circle" {
+  expect flatten.onto(joined([[0, 1, 2]]), :square) fails :three_vertex_border
+  expect_sound(star(4), flatten.onto(star(4), :square), :square)
+  expect flatten.onto(star(5), :square) fails :too_many_ears(5)
+  expect_sound(star(5), flatten.onto(star(5), :circle), :circle)
+}
+
+test "the square is only refused if no choice of corners would do" (
+  seed: u16,
+  steps: u8,
+  odds: u8,
+) {
+  mesh = crumpled(seed, steps % 30, odds % 3)
+  map = flatten.onto(mesh, :square) catch e {
+    expect e is :three_vertex_border | :too_many_ears(_)
+    expect not has_usable_corners(mesh)
+    return
+  }
+
+  expect_sound(mesh, map, :square)
+}
+
+// Tries every four border vertices, for a choice that leaves no inner edge along a side.
+fn has_usable_corners(mesh: Mesh) -> Bool {
+  border = plain_circle(mesh).keys()
+  size = border.size
+  chords = mesh.faces
+    .flat_map(([a, b, c]) => [(a, b), (b, c), (c, a)])
+    .filter_map(((a, b)) => (try border.find(a), try border.find(b)))
+    .filter(((i, j)) => j != (i + 1) % size)
+
+  for d in 0..size {
+    for c in 0..d {
+      for b in 0..c {
+        for a in 0..b {
+          // Each chord is listed in both directions, so this looks on both sides of it.
+          if chords.all(
+            ((i, j)) => [a, b, c, d].any(k => 0 < (k - i).floor_mod(size) < (j - i).floor_mod(size))
+          ) {
+            return true
+          }
+        }
+      }
+    }
+  }
+
+  false
+}
