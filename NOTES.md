@@ -1,7 +1,7 @@
 # Notes
 
 ## Open questions
-- **What should the square do with a patch that can't fit it?** A border of three vertices can't reach four corners, and a part that an inner edge cuts off from the rest (an ear) collapses unless it gets a corner. The spec doesn't say. Such a patch is refused with its own reason, and the mesh is never changed silently.
+- **What should the square do with a patch that can't fit it?** A border of three vertices can't reach four corners, and a part that an inner edge cuts off from the rest (an ear) collapses unless it gets a corner. The spec doesn't say. Such a patch is refused with its own reason, and the mesh is never changed silently: the caller can remove the ears with `split_chords`.
 - **What are the counts of a mesh that isn't a surface?** Borders and handles have no usual meaning where three faces share an edge, or sheets touch at a vertex. The counts are those of the mesh cut apart at those places, and the places are counted too.
 - **Is a disk whose faces disagree about their front acceptable?** It's refused, since some of its faces would come out flipped.
 - **Is it acceptable to refuse a disk that's a very long, thin tube?** Averaging shrinks a closed tube about 2.7 times for each radius of its length, so past some 30 radii its end is too small for 64-bit floats. The spec only allows success without a collapse, so that's refused as `:folded`.

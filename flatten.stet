@@ -11,6 +11,7 @@ import ./src/layout { Layout, goes_once_around, is_upright, snap }
 import ./src/mesh as meshes
 import ./src/outline as outlines
 import ./src/refusal
+import ./src/splitting
 import ./src/topology as topologies
 import ./src/weights
 
@@ -20,6 +21,7 @@ pub type MeshError = meshes.MeshError
 pub type Topology = topologies.Topology
 pub type Outline = outlines.Outline
 pub type Refusal = refusal.Refusal
+pub type Split = splitting.Split
 
 // A patch that has been laid flat, with no face flipped or collapsed.
 pub type FlatMap { layout: Layout }
@@ -52,6 +54,10 @@ pub fn onto(mesh: Mesh, outline: Outline) -> FlatMap fails Refusal {
 
   FlatMap { layout }
 }
+
+// Adds a vertex in the middle of each inner edge that joins two border vertices. The surface keeps
+// its shape, and no longer has ears, so use this if the square is refused for having too many.
+pub fn split_chords(mesh: Mesh) -> Split fails Refusal { splitting.split_chords(mesh) }
 
 // The flat coordinates of each vertex, or none for one that no face uses.
 pub fn FlatMap.points(self) -> [Vec2<F64>?] { @layout.points }

@@ -19,7 +19,8 @@ pub Refusal is Shown {
       :not_a_disk(topology) => "the mesh isn't a disk: it has {topology}"
       :mixed_winding(one, other) => "faces {one} and {other} are wound in opposite directions"
       :three_vertex_border => "a border of three vertices can't reach the square's four corners"
-      :too_many_ears(ears) => "the patch has {ears} ears, and the square only has corners for four"
+      :too_many_ears(ears) =>
+        "the patch has {ears} ears, and the square only fits four (see split_chords)"
       :folded(face) => "face {face} is squeezed too small for flat coordinates to hold"
     }
   }
