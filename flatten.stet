@@ -8,10 +8,12 @@ import ./src/disk { Disk }
 import ./src/edges { Edges }
 import ./src/frame { Frame }
 import ./src/layout { Layout, goes_once_around, is_upright, snap }
+import ./src/measures { face_area }
 import ./src/mesh as meshes
 import ./src/outline as outlines
 import ./src/refusal
 import ./src/splitting
+import ./src/stretch { Distortion }
 import ./src/topology as topologies
 import ./src/weights
 
@@ -22,9 +24,10 @@ pub type Topology = topologies.Topology
 pub type Outline = outlines.Outline
 pub type Refusal = refusal.Refusal
 pub type Split = splitting.Split
+pub type Stretch = stretch.Stretch
 
 // A patch that has been laid flat, with no face flipped or collapsed.
-pub type FlatMap { layout: Layout }
+pub type FlatMap { layout: Layout, frame: Frame, distortion: Distortion }
 
 // Counts the pieces, borders and handles of any mesh. A vertex that no face uses isn't counted.
 pub fn topology(mesh: Mesh) -> Topology { topologies.count(mesh, Edges.of(mesh.faces)) }
@@ -41,6 +44,7 @@ pub fn onto(mesh: Mesh, outline: Outline) -> FlatMap fails Refusal {
   disk = Disk.of(mesh)
   frame = Frame.around(mesh)
   positions = mesh.vertices.map(vertex => frame.local(vertex))
+  if mesh.faces.all(face => face_area(positions, face) == 0.0) { fail :no_area }
   border = outlines.place_border(disk, positions, mesh.faces, outline)
 
   var points: List<Vec2<F64>?> = List.filled(positions.size, none)
@@ -52,7 +56,7 @@ pub fn onto(mesh: Mesh, outline: Outline) -> FlatMap fails Refusal {
     fail :folded(folded.face)
   }
 
-  FlatMap { layout }
+  FlatMap { distortion: stretch.measure(layout, positions), layout, frame }
 }
 
 // Adds a vertex in the middle of each inner edge that joins two border vertices. The surface keeps
@@ -67,3 +71,9 @@ pub fn FlatMap.triangle(self, face: Int) -> [Vec2<F64>; 3] { @layout.triangle(fa
 
 // The border's vertices, counterclockwise from the circle's rightmost point or the square's (0, 0).
 pub fn FlatMap.border(self) -> [Int] { @layout.border }
+
+// Each face's distortion, in the order of the mesh's faces.
+pub fn FlatMap.stretches(self) -> [Stretch] { @distortion.stretches }
+
+// The length on the surface that a flat length of 1 stands for, where the stretch is 1.
+pub fn FlatMap.scale(self) -> F64 { @frame.mesh_length(@distortion.scale) }

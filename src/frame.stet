@@ -22,3 +22,5 @@ pub fn Frame.around(mesh: Mesh) -> Frame {
 pub fn Frame.local(self, position: Vec3<F64>) -> Vec3<F64> {
   (position - @origin).map(x => x.ldexp(-@exponent))
 }
+
+pub fn Frame.mesh_length(self, local_length: F64) -> F64 { local_length.ldexp(@exponent) }

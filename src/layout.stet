@@ -72,6 +72,15 @@ pub fn Layout.triangle(self, face: Int) -> [Vec2<F64>; 3] {
   arrays.map(@faces[face], vertex => @points[vertex] else panic("a face's corners are placed"))
 }
 
+// A face's flat area, which is rounded just once, so it's positive however thin the face is.
+pub fn Layout.area(self, face: Int) -> F64 {
+  [a, b, c] = arrays.map(
+    @faces[face],
+    vertex => grid_point(@points, vertex) else panic("a face's corners are on the grid"),
+  )
+  F64(twice_area(a, b, c)) / (2.0 * F64(steps_per_unit) * F64(steps_per_unit))
+}
+
 fn has_positive_area(points: [Vec2<F64>?], face: Face) -> Bool {
   claim result == is_upright(points, face)
 

@@ -1,4 +1,4 @@
-// Lengths and angles, for positions that are local to a Frame.
+// Lengths, angles and areas, for positions that are local to a Frame.
 import vectors { Vec3 }
 import ./mesh { Face }
 
@@ -10,4 +10,9 @@ pub fn corner_angle(positions: [Vec3<F64>], face: Face, corner: Int) -> F64 {
   u = positions[face[(corner + 1) % 3]] - positions[face[corner]]
   v = positions[face[(corner + 2) % 3]] - positions[face[corner]]
   u.cross(v).length().atan2(u.dot(v))
+}
+
+pub fn face_area(positions: [Vec3<F64>], face: Face) -> F64 {
+  [a, b, c] = face
+  (positions[b] - positions[a]).cross(positions[c] - positions[a]).length() / 2.0
 }

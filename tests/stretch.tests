@@ -1,0 +1,67 @@
+import flatten
+import math { pi }
+import vectors { vec2, vec3 }
+import ./samples { crumpled, mesh_of, sheet }
+
+test "a folded sheet of paper isn't distorted" {
+  mesh = sheet(4, 4, (x, y) => vec3(5.0 * min(x, 0.5), 5.0 * y, 5.0 * max(x - 0.5, 0.0)))
+  map = flatten.onto(mesh, :square)
+  expect map.scale().is_near(5.0, 1e-12)
+  expect map.stretches().size == 32
+  expect map.stretches()
+    .all(face => face.most.is_near(1.0, 1e-12) and face.least.is_near(1.0, 1e-12))
+}
+
+test "a rectangle of 4 by 1 is doubled one way and halved the other, in any units" {
+  unit = each(1e-300, 1.0, 1e300)
+  map = flatten.onto(sheet(3, 3, (x, y) => vec3(4.0 * x, 0.0, y).scale(unit)), :square)
+  expect (map.scale() / unit).is_near(2.0, 1e-12)
+  for stretch in map.stretches() {
+    expect stretch.most.is_near(2.0, 1e-12) and stretch.least.is_near(0.5, 1e-12)
+    expect stretch.area().is_near(1.0, 1e-12) and stretch.anisotropy().is_near(4.0, 1e-12)
+  }
+}
+
+test "the stretches are the extremes over all directions" (seed: u16, steps: u8) {
+  mesh = crumpled(seed, steps % 12)
+  map = flatten.onto(mesh, :circle)
+  var flat_area = 0.0, surface_area = 0.0
+  for face, [a, b, c] in mesh.faces {
+    [p, q, r] = map.triangle(face)
+    (u, v) = (mesh.vertices[b] - mesh.vertices[a], mesh.vertices[c] - mesh.vertices[a])
+    twice_area = (q - p).cross(r - p)
+    ratios = List.filled_by(180, degrees => {
+      step = vec2((pi * F64(degrees) / 180.0).cos(), (pi * F64(degrees) / 180.0).sin())
+      moved = u.scale(step.cross(r - p) / twice_area) + v.scale((q - p).cross(step) / twice_area)
+      moved.length() / map.scale()
+    })
+
+    // No direction is more than half a degree from one that's tried.
+    stretch = map.stretches()[face]
+    slack = 1e-9 * stretch.most
+    expect ratios.all(ratio => stretch.least - slack <= ratio <= stretch.most + slack)
+    expect ratios.any(ratio => ratio >= 0.9999 * stretch.most)
+    expect ratios.any(ratio => ratio <= stretch.least.hypot(0.009 * stretch.most))
+    expect (stretch.area() * map.scale().powi(2) * twice_area).is_near(u.cross(v).length(), 1e-9)
+    flat_area += twice_area
+    surface_area += u.cross(v).length()
+  }
+
+  expect map.scale().is_near((surface_area / flat_area).sqrt(), 1e-9)
+}
+
+test "a face that's a line or a point on the surface has no area, and no NaN" {
+  corners = [vec3(0.0, 0.0, 0.0), vec3(1.0, 0.0, 0.0), vec3(0.0, 1.0, 0.0)]
+  mesh = mesh_of(corners[..] + [corners[0], corners[0]], [[0, 1, 2], [0, 2, 3], [0, 3, 4]])
+  [_, line, dot] = flatten.onto(mesh, :circle).stretches() else panic("there are three faces")
+  expect line.most > 0.0 and line.least == 0.0 and dot.most == 0.0 and dot.least == 0.0
+  expect line.anisotropy() == F64.infinity() and dot.anisotropy() == F64.infinity()
+}
+
+test "a patch with no area at all is refused" {
+  length = each(0.0, 1.0)
+  expect flatten.onto(
+    sheet(2, 2, (x, y) => vec3(length * (x + y), 7.0, 0.0)),
+    :circle,
+  ) fails :no_area
+}
