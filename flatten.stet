@@ -2,12 +2,13 @@
 
 pub module
 
-import vectors { Vec2 }
+import vectors { Vec2, Vec3 }
 import ./src/averages
 import ./src/disk { Disk }
 import ./src/edges { Edges }
 import ./src/frame { Frame }
 import ./src/layout { Layout, goes_once_around, is_upright, snap }
+import ./src/locator { Locator }
 import ./src/measures { face_area }
 import ./src/mesh as meshes
 import ./src/outline as outlines
@@ -27,7 +28,24 @@ pub type Split = splitting.Split
 pub type Stretch = stretch.Stretch
 
 // A patch that has been laid flat, with no face flipped or collapsed.
-pub type FlatMap { layout: Layout, frame: Frame, distortion: Distortion }
+pub type FlatMap {
+  layout: Layout,
+  frame: Frame,
+  distortion: Distortion,
+  flat: Locator,
+  surface: Locator,
+}
+
+// One point of the patch, with all of its addresses.
+pub data Spot {
+  face: Int,
+  // The shares of the face's corners (barycentric coordinates), for blending normals or colors.
+  weights: [F64; 3],
+  flat: Vec2<F64>,
+  position: Vec3<F64>,
+}
+
+pub type Distance = F64 where it >= 0.0
 
 // Counts the pieces, borders and handles of any mesh. A vertex that no face uses isn't counted.
 pub fn topology(mesh: Mesh) -> Topology { topologies.count(mesh, Edges.of(mesh.faces)) }
@@ -56,7 +74,11 @@ pub fn onto(mesh: Mesh, outline: Outline) -> FlatMap fails Refusal {
     fail :folded(folded.face)
   }
 
-  FlatMap { distortion: stretch.measure(layout, positions), layout, frame }
+  distortion = stretch.measure(layout, positions)
+
+  // No face reads the point of an unused vertex.
+  flat = Locator.new(layout.points.map(point => Vec3.of(point else Vec2.zero(), 0.0)), mesh.faces)
+  FlatMap { layout, frame, distortion, flat, surface: Locator.new(positions, mesh.faces) }
 }
 
 // Adds a vertex in the middle of each inner edge that joins two border vertices. The surface keeps
@@ -77,3 +99,26 @@ pub fn FlatMap.stretches(self) -> [Stretch] { @distortion.stretches }
 
 // The length on the surface that a flat length of 1 stands for, where the stretch is 1.
 pub fn FlatMap.scale(self) -> F64 { @frame.mesh_length(@distortion.scale) }
+
+// Returns the spot at a flat point, or none if that's off the map. To paint a margin, pass
+// `within`, and a point that's no farther off than that gets the nearest spot on the border.
+pub fn FlatMap.to_surface(self, flat: Vec2<F64>, within: Distance = 0.0) -> Spot? {
+  (face, shares) = try @flat.nearest(Vec3.of(flat, 0.0), within)
+  @spot(face, shares)
+}
+
+// Returns the spot of the surface that's nearest to a position, or none if that's farther away than
+// `within`, which is in the mesh's units.
+pub fn FlatMap.to_flat(self, position: Vec3<F64>, within: Distance = F64.infinity()) -> Spot? {
+  (face, shares) = try @surface.nearest(@frame.local(position), @frame.local_length(within))
+  @spot(face, shares)
+}
+
+fn FlatMap.spot(self, face: Int, shares: [F64; 3]) -> Spot {
+  Spot {
+    face,
+    weights: shares,
+    flat: @flat.position(face, shares).xy(),
+    position: @frame.mesh_position(@surface.position(face, shares)),
+  }
+}

@@ -20,7 +20,13 @@ pub fn Frame.around(mesh: Mesh) -> Frame {
 }
 
 pub fn Frame.local(self, position: Vec3<F64>) -> Vec3<F64> {
-  (position - @origin).map(x => x.ldexp(-@exponent))
+  (position - @origin).map(x => @local_length(x))
+}
+
+pub fn Frame.mesh_position(self, local: Vec3<F64>) -> Vec3<F64> {
+  @origin + local.map(x => @mesh_length(x))
 }
 
 pub fn Frame.mesh_length(self, local_length: F64) -> F64 { local_length.ldexp(@exponent) }
+
+pub fn Frame.local_length(self, mesh_length: F64) -> F64 { mesh_length.ldexp(-@exponent) }
