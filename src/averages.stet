@@ -12,16 +12,22 @@ pub type Weight = F64 where it > 0.0 and it.is_finite()
 // An edge, with the weight of each end in the other's average.
 pub data Link { a: Int, b: Int, b_in_a: Weight, a_in_b: Weight }
 
+// A vertex with more links than this is a hub, like the tip of a cone. Keeping its list of blocks
+// up to date would take quadratic time, so it has none until all the others have been eliminated.
+const hub_links = 50
+
 // Fills in each point that's none and has a link. Each has to be connected to a given point.
 pub fn solve(links: [Link], edit points: [Vec2<F64>?]) {
   var system = System.new(links, points), solved = List<Solved>()
+  while system.queue.pop() is some(vertex) { solved.push(system.eliminate(vertex)) }
+  system.release_hubs()
   while system.queue.pop() is some(vertex) { solved.push(system.eliminate(vertex)) }
   for group in reverse solved { group.place(edit points) }
 }
 
 // Weights among a few vertices, with a row for each. A vertex's average is the sum of its rows in
 // all of its blocks, and of its anchor.
-data Block { members: List<Int>, weights: List<F64> }
+data Block { members: List<Int>, weights: List<F64>, hubs: List<Int> = [] }
 
 // What the given points add to an average: their total weight, and their weighted x and y.
 type Anchor = [F64; 3]
@@ -30,6 +36,7 @@ type System {
   blocks: List<Block> = [],
   blocks_of: List<List<Int>>,
   anchors: List<Anchor>,
+  is_hub: List<Bool>,
   queue: Queue,
   // Scratch space: each vertex's place in the front, and how many of a block's members are there.
   places: List<Int?>,
@@ -37,9 +44,15 @@ type System {
 }
 
 fn System.new(links: [Link], points: [Vec2<F64>?]) -> System {
+  var link_counts = List.filled(points.size, 0)
+  for link in links {
+    for end in [link.a, link.b] { link_counts[end] += Int(points[end] is none) }
+  }
+
   var system = System {
     blocks_of: List.filled(points.size, List<Int>()),
     anchors: List.filled(points.size, [0.0; 3]),
+    is_hub: link_counts.map(count => count > hub_links),
     queue: Queue { degrees: List.filled(points.size, none) },
     places: List.filled(points.size, none),
   }
@@ -56,17 +69,32 @@ fn System.new(links: [Link], points: [Vec2<F64>?]) -> System {
     }
   }
 
-  for vertex, blocks in system.blocks_of {
-    if blocks.size > 0 or system.anchors[vertex][0] > 0.0 { system.queue.set(vertex, blocks.size) }
+  for vertex, count in link_counts {
+    if 0 < count <= hub_links { system.queue.set(vertex, system.blocks_of[vertex].size) }
   }
 
   system
 }
 
 fn System.add(edit self, take block: Block) {
-  for vertex in block.members { @blocks_of[vertex].push(@blocks.size) }
+  for vertex in block.members {
+    if @is_hub[vertex] { block.hubs.push(vertex) } else { @blocks_of[vertex].push(@blocks.size) }
+  }
+
   @blocks.push(block)
   @overlaps.push(0)
+}
+
+// Makes the hubs ordinary vertices, once they're all that's left.
+fn System.release_hubs(edit self) {
+  for index, edit block in @blocks {
+    for hub in block.hubs { @blocks_of[hub].push(index) }
+    block.hubs.clear()
+  }
+
+  for vertex, edit is_hub in @is_hub {
+    if replace(edit is_hub, false) { @queue.set(vertex, @blocks_of[vertex].size) }
+  }
 }
 
 fn System.anchor(edit self, vertex: Int, point: Vec2<F64>, weight: F64) {
@@ -79,8 +107,8 @@ fn System.eliminate(edit self, vertex: Int) -> Solved {
   absorbed = @absorb_blocks(front)
 
   // The vertices that have no blocks left are the pivots, and they go first.
-  front.sort_by(member => not @blocks_of[member].is_empty())
-  pivots = front.count(member => @blocks_of[member].is_empty())
+  front.sort_by(member => not @is_pivot(member))
+  pivots = front.count(member => @is_pivot(member))
   var rows = @assemble(front, absorbed)
   width = front.size + 3
   substitute(edit rows, front.size, pivots)
@@ -95,6 +123,10 @@ fn System.eliminate(edit self, vertex: Int) -> Solved {
   @close_front(front, pivots)
   if rest.members.size > 0 { @add(rest) }
   Solved { front, rows: copy rows[..pivots * width] }
+}
+
+fn System.is_pivot(self, vertex: Int) -> Bool {
+  @blocks_of[vertex].is_empty() and not @is_hub[vertex]
 }
 
 // Returns the front, which is a vertex and all that share a block with it.
@@ -117,6 +149,10 @@ fn System.absorb_blocks(edit self, front: [Int]) -> List<Block> {
   var inside = List<Int>()
   for member in front {
     for block in @blocks_of[member] {
+      if @overlaps[block] == 0 {
+        @overlaps[block] = @blocks[block].hubs.count(hub => @places[hub] is not none)
+      }
+
       @overlaps[block] += 1
       if @overlaps[block] == @blocks[block].members.size { inside.push(block) }
     }
@@ -156,6 +192,7 @@ fn System.assemble(edit self, front: [Int], blocks: [Block]) -> List<F64> {
 fn System.close_front(edit self, front: [Int], pivots: Size) {
   for member in front[..pivots] { @queue.remove(member) }
   for member in front[pivots..] {
+    if @is_hub[member] { continue }
     outside = @blocks_of[member].sum(block => @blocks[block].members.size - @overlaps[block])
     @queue.set(member, front.size - pivots - 1 + outside)
   }

@@ -1,0 +1,67 @@
+// Flattens large patches of several shapes, checks the lookups on them, and prints the times. The
+// argument is the number of vertices.
+import flatten { Face, Mesh, Outline }
+import math { tau }
+import random
+import vectors { vec3 }
+
+// Rolling hills on a grid, with its vertices nudged and its diagonals drawn at random.
+fn hills(columns: Size, rows: Size) -> Mesh {
+  var rng = random.new(1), faces = List<Face>()
+  vertices = List.filled_by(columns * rows, i => {
+    (x, y) = (F64(i % columns) + 0.4 * rng.float(), F64(i / columns) + 0.4 * rng.float())
+    vec3(x, y, 20.0 * (x / 30.0).sin() * (y / 40.0).cos())
+  })
+
+  for a in 0..columns * (rows - 1) {
+    if a % columns == columns - 1 { continue }
+    (b, c, d) = (a + 1, a + 1 + columns, a + columns)
+    faces.extend(if rng.below(2) == 0 { [[a, b, c], [a, c, d]] } else { [[a, b, d], [b, c, d]] })
+  }
+
+  Mesh.new(vertices, faces)
+}
+
+// A cone of two rings, whose tip has half of all the vertices as its neighbors.
+fn cone(spokes: Size) -> Mesh {
+  vertices = List.filled_by(2 * spokes + 1, i => {
+    (radius, angle) = (F64((i / spokes + 1) % 3), tau * F64(i % spokes) / F64(spokes))
+    vec3(radius * angle.cos(), radius * angle.sin(), -radius)
+  })
+
+  var faces = List<Face>()
+  for a in 0..spokes {
+    b = (a + 1) % spokes
+    faces.extend([[2 * spokes, a, b], [a, spokes + a, spokes + b], [a, spokes + b, b]])
+  }
+
+  Mesh.new(vertices, faces)
+}
+
+fn check(name: Str, mesh: Mesh, outline: Outline) {
+  start = Clock.monotonic()
+  map = flatten.onto(mesh, outline)
+  flattened = Clock.monotonic()
+  for i in 0..1000 {
+    face = i * mesh.faces.size / 1000
+    [a, b, c] = map.triangle(face)
+    flat = (a + b + c).scale(1.0 / 3.0)
+    spot = map.to_surface(flat) else panic("face {face} is missing from the map")
+    home = map.to_flat(spot.position) else panic("face {face} is missing from the surface")
+    if spot.face != face or (home.flat - flat).length() > 1e-12 {
+      panic("face {face} didn't come home")
+    }
+  }
+
+  Console.print(
+    "{name}, {mesh.faces.size} faces, onto the {outline}: {flattened - start}, and {(Clock.monotonic() - flattened) / 2000} for a lookup"
+  )
+}
+
+fn main() {
+  size = (Env.args().first()?.to_int() else 40_000)
+  check("hills", hills(size.isqrt(), size.isqrt()), :circle)
+  check("hills", hills(size.isqrt(), size.isqrt()), :square)
+  check("ribbon", hills(size / 5, 5), :circle)
+  check("cone", cone(size / 2), :square)
+}
