@@ -58,6 +58,8 @@ pub fn onto(mesh: Mesh, outline: Outline) -> FlatMap fails Refusal {
   }
 
   claim if succeeds { goes_once_around(result.points(), result.border()) }
+  claim (fails :not_a_disk(_)) == not topology(mesh).is_disk()
+  claim if fails :not_a_disk(counts) { counts == topology(mesh) }
 
   disk = Disk.of(mesh)
   frame = Frame.around(mesh)

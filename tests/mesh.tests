@@ -1,4 +1,4 @@
-import flatten { Mesh }
+import flatten { Mesh, MeshError }
 import vectors { Vec3, vec3 }
 
 fn three_points() -> List<Vec3<F64>> {
@@ -8,6 +8,12 @@ fn three_points() -> List<Vec3<F64>> {
 test "a mesh keeps what it's given" {
   mesh = Mesh.new(three_points(), [[0, 1, 2]])
   expect mesh.vertices == three_points() and mesh.faces == [[0, 1, 2]]
+}
+
+test "an error names what's at fault" {
+  expect "{MeshError.not_finite(2)}" == "vertex 2 has a coordinate that isn't finite"
+  expect "{MeshError.missing_vertex(1)}" == "face 1 names a vertex that doesn't exist"
+  expect "{MeshError.repeated_vertex(0)}" == "face 0 names the same vertex twice"
 }
 
 test "a coordinate has to be finite" {
