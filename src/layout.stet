@@ -1,7 +1,6 @@
 // The last check of a flat map. It uses exact arithmetic on the very floats that the caller gets.
-import arrays
 import vectors { Vec2, vec2 }
-import ./mesh { Face }
+import ./mesh { Face, at_corners }
 
 // Flat coordinates are whole numbers of steps, which both a float and an integer hold exactly.
 const steps_per_unit = 1 << 52
@@ -69,12 +68,12 @@ pub fn Layout.new(
 }
 
 pub fn Layout.triangle(self, face: Int) -> [Vec2<F64>; 3] {
-  arrays.map(@faces[face], vertex => @points[vertex] else panic("a face's corners are placed"))
+  at_corners(@faces[face], vertex => @points[vertex] else panic("a face's corners are placed"))
 }
 
 // A face's flat area, which is rounded just once, so it's positive however thin the face is.
 pub fn Layout.area(self, face: Int) -> F64 {
-  [a, b, c] = arrays.map(
+  [a, b, c] = at_corners(
     @faces[face],
     vertex => grid_point(@points, vertex) else panic("a face's corners are on the grid"),
   )

@@ -1,10 +1,9 @@
 // Finds the point of a set of triangles that's nearest to a given one. It serves both the surface
 // and the flat map, as a surface whose z is 0.
-import arrays
 import vectors { Vec3 }
 import extra/space { Bounds }
 import extra/space/bvh
-import ./mesh { Face }
+import ./mesh { Face, at_corners }
 
 // The shares of a face's three corners in a point (its barycentric coordinates).
 pub type Weights = [F64; 3]
@@ -19,7 +18,7 @@ pub type Locator { positions: List<Vec3<F64>>, faces: List<Face>, tree: bvh.Tree
 
 pub fn Locator.new(take positions: List<Vec3<F64>>, take faces: List<Face>) -> Locator {
   tree =
-    bvh.new(faces.map(face => Bounds.from_points(arrays.map(face, vertex => positions[vertex]))))
+    bvh.new(faces.map(face => Bounds.from_points(at_corners(face, vertex => positions[vertex]))))
   Locator { positions, faces, tree }
 }
 
@@ -41,7 +40,7 @@ pub fn Locator.position(self, face: Int, weights: Weights) -> Vec3<F64> {
 }
 
 fn Locator.triangle(self, face: Int) -> Triangle {
-  arrays.map(@faces[face], vertex => @positions[vertex])
+  at_corners(@faces[face], vertex => @positions[vertex])
 }
 
 fn mix(triangle: Triangle, weights: Weights) -> Vec3<F64> {

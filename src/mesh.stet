@@ -4,6 +4,10 @@ import vectors { Vec3 }
 // The indexes of three vertices, counterclockwise as seen from the front.
 pub type Face = [Int; 3]
 
+pub fn at_corners<T>(face: Face, value_at: fn(Int) -> T) -> [T; 3] {
+  [value_at(face[0]), value_at(face[1]), value_at(face[2])]
+}
+
 pub type Mesh { pub readonly vertices: List<Vec3<F64>>, pub readonly faces: List<Face> }
   claim is_well_formed(@vertices, @faces)
 

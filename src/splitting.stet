@@ -32,11 +32,12 @@ pub fn split_chords(mesh: Mesh) -> Split fails Refusal {
   Split { mesh: split, original_faces }
 }
 
-// Each cut uses up one of the face's three edges, so this makes at most four parts.
 fn add_parts(face: Face, midpoints: Map<(Int, Int), Int>, edit parts: List<Face>) {
   for k in 0..3 {
     (a, b, c) = (face[k], face[(k + 1) % 3], face[(k + 2) % 3])
     middle = midpoints.get((a, b)) else continue
+
+    // allow(may-not-terminate): each cut uses up one of the original face's three edges.
     add_parts([a, middle, c], midpoints, edit parts)
     add_parts([middle, b, c], midpoints, edit parts)
     return
