@@ -13,3 +13,13 @@
 4. Each inner vertex is a positive weighted average of its neighbors.
 5. A position that I convert to the other side and back comes home.
 6. The stretch that's reported for a face is what the map does to that face.
+
+## Other rules
+- The circle's border starts at its rightmost point, with the border vertex that has the lowest index. The map covers the polygon of the border's points, so a point between that and the circle is off the map.
+- The square has a border vertex on each corner, and each side is spaced by length on its own. Corners go first to ears, and then favor sharp vertices and equal sides. A rectangle keeps its own corners.
+- A one-sided piece is counted as one or two twists, with as many handles as are left.
+- Faces are only joined by the indexes that they share. Vertices at the same position aren't merged, and a surface may pass through itself.
+- A face with no area on the surface is accepted, and gets some in the map. Its least stretch is 0. To allow that, no border edge gets much less than a millionth of the border's length, and no neighbor has less than a millionth of the largest weight at its vertex.
+- Flat coordinates are multiples of 2^-52.
+- Where several spots share a position, `to_flat` returns one of them.
+- Lookups allow about 1e-12 of the patch's or the map's size beyond `within`, for rounding. They return none for a point that isn't finite, or that's more patch widths away than a float can count. A `within` that's negative or NaN is the caller's mistake, and panics.
