@@ -48,7 +48,11 @@ fn check(name: Str, mesh: Mesh, outline: Outline) {
     flat = (a + b + c).scale(1.0 / 3.0)
     spot = map.to_surface(flat) else panic("face {face} is missing from the map")
     home = map.to_flat(spot.position) else panic("face {face} is missing from the surface")
-    if spot.face != face or (home.flat - flat).length() > 1e-12 {
+
+    // The position is rounded, and the map magnifies that error where it spreads the surface out.
+    rounding = F64.epsilon() * (spot.position.length() + map.scale())
+    allowed = 1e-15 + 4.0 * rounding / (map.stretches()[face].least * map.scale())
+    if spot.face != face or (home.flat - flat).length() > allowed {
       panic("face {face} didn't come home")
     }
   }
