@@ -1,6 +1,7 @@
 import flatten { Face, Topology }
 import random
-import ./samples { grid_faces, joined, moebius_faces, torus_faces }
+import ./plain_counts { plain_counts, sides }
+import ./samples { crumpled, grid_faces, joined, moebius_faces, torus_faces }
 
 fn counts(faces: [Face]) -> Text { "{flatten.topology(joined(faces))}" }
 
@@ -108,14 +109,20 @@ fn possible_faces(vertices: Size) -> List<Face> {
   faces
 }
 
-test "every mesh on five vertices is a disk just when the definition says so" {
+fn five_vertex_meshes() -> List<List<Face>> {
   possible = possible_faces(5)
-  for choice in 0..1 << possible.size {
+  List.filled_by(1 << possible.size, choice => {
     var faces = List<Face>()
     for i, face in possible {
       if ((choice >> i) & 1) == 1 { faces.push(face) }
     }
 
+    faces
+  })
+}
+
+test "every mesh on five vertices is a disk just when the definition says so" {
+  for faces in five_vertex_meshes() {
     expect flatten.topology(joined(faces)).is_disk() == is_disk_by_definition(faces)
   }
 }
@@ -124,4 +131,52 @@ test "so is a generated mesh on seven" (picks: List<u8>) {
   possible = possible_faces(7)
   faces = picks.first_items(9).map(pick => possible[Int(pick) % possible.size])
   expect flatten.topology(joined(faces)).is_disk() == is_disk_by_definition(faces)
+}
+
+test "every mesh on five vertices has the counts that a plain count finds" {
+  for faces in five_vertex_meshes() {
+    expect flatten.topology(joined(faces)) == plain_counts(faces)
+  }
+}
+
+test "so does a heap of faces that may repeat, wound at random" (seed: u32, size: u8, spread: u8) {
+  var rng = random.new(seed), vertices = List.filled_by(4 + spread % 6, vertex => vertex)
+  faces = List.filled_by(size % 24, _ => {
+    rng.shuffle(edit vertices)
+    [vertices[0], vertices[1], vertices[2]]
+  })
+
+  expect flatten.topology(joined(faces)) == plain_counts(faces)
+}
+
+// Gluing border edges together makes handles and twists, and gluing other edges makes branches.
+fn tangled(seed: u16, steps: Size, merges: Size) -> List<Face> {
+  var rng = random.new(seed), faces = copy crumpled(seed, steps, 0).faces
+  for _ in 0..merges {
+    var edges = faces.flat_map(face => sides(face))
+    rim = edges.filter(((a, b)) => faces.count(face => face.has(a) and face.has(b)) == 1)
+    if rim.size > 0 and rng.below(4) > 0 { edges = rim }
+    (a, b) = edges[rng.below(edges.size)]
+    (c, d) = edges[rng.below(edges.size)]
+    for (from, to) in if rng.below(3) == 0 { [(a, c), (b, d)] } else { [(a, d), (b, c)] } {
+      if faces.any(face => face.has(from) and face.has(to)) { continue }
+      for edit face in faces {
+        if face.find(from) is some(corner) { face[corner] = to }
+      }
+    }
+  }
+
+  faces
+}
+
+test "so does a disk that has been glued to itself" (seed: u16, steps: u8, merges: u8) {
+  faces = tangled(seed, 10 + steps % 30, merges % 8)
+  expect flatten.topology(joined(faces)) == plain_counts(faces)
+}
+
+test "those tangles have every kind of fault" {
+  found = List.filled_by(100, seed => flatten.topology(joined(tangled(u16(seed), 30, 7))))
+  expect found.any(counts => counts.pieces > 1) and found.any(counts => counts.handles > 0)
+  expect found.any(counts => counts.twists > 0 and counts.branching_edges > 0)
+  expect found.any(counts => counts.borders > counts.pieces and counts.pinched_vertices > 0)
 }
