@@ -14,6 +14,7 @@ test "familiar surfaces have their known counts" {
   expect counts(torus_faces()) == "1 piece, 0 borders, 1 handle"
   expect counts(torus_faces()[1..]) == "1 piece, 1 border, 1 handle"
   expect counts(moebius_faces()) == "1 piece, 1 border, 0 handles, 1 twist"
+  expect counts(projective_plane) == "1 piece, 0 borders, 0 handles, 1 twist"
 }
 
 test "a mesh that isn't a surface is counted as if it were cut apart" {
@@ -32,46 +33,123 @@ test "a face that's listed twice closes up, and a vertex that's unused is ignore
 }
 
 // Each change is made at faces that are far from the others, so its effect on the counts is known.
-type Surgery = hole | handle | twisted_handle
+type Surgery = hole | handle | twisted_handle | cross_cap | fin | pinch
 type Surgeries = List<Surgery> where it.size <= 4
-type Sheets = List<Surgeries> where it.size <= 3
+data Sheet { surgeries: Surgeries, is_closed: Bool }
+type Sheets = List<Sheet> where it.size <= 3
 
-fn operated_sheet(surgeries: [Surgery], first_vertex: Int) -> List<Face> {
+// Uses fewer than 120 vertices.
+fn Sheet.faces(self, first_vertex: Int) -> List<Face> {
   var faces = grid_faces(13, 6, (x, y) => first_vertex + 14 * y + x)
-  sheet = copy faces
-  for i, surgery in surgeries {
-    near = sheet[2 * (13 + 3 * i + 1)]
-    far = sheet[2 * (4 * 13 + 3 * i + 1)]
-    faces.retain(face => face != near)
-    if surgery is :hole { continue }
-    faces.retain(face => face != far)
-    rims = [near, if surgery is :handle { [far[2], far[1], far[0]] } else { far }]
-    faces.append(grid_faces(3, 1, (x, y) => rims[y][x % 3]))
+  grid = copy faces
+  if @is_closed {
+    all = Set.of(grid.flat_map(face => sides(face)))
+    for (a, b) in all {
+      if not all.has((b, a)) { faces.push([b, a, first_vertex + 119]) }
+    }
+  }
+
+  for i, surgery in @surgeries {
+    near = grid[2 * (13 + 3 * i + 1)]
+    far = grid[2 * (4 * 13 + 3 * i + 1)]
+    spare = first_vertex + 100 + 3 * i
+    match surgery {
+      :hole => faces.retain(face => face != near)
+      :handle | :twisted_handle => {
+        faces.retain(face => face != near and face != far)
+        rims = [near, if surgery is :handle { [far[2], far[1], far[0]] } else { far }]
+        faces.append(grid_faces(3, 1, (x, y) => rims[y][x % 3]))
+      }
+      :cross_cap => {
+        faces.retain(face => face != near)
+        six = [near[0], near[1], near[2], spare, spare + 1, spare + 2]
+        for [a, b, c] in projective_plane[1..] { faces.push([six[a], six[b], six[c]]) }
+      }
+      :fin => faces.push([near[0], near[1], spare])
+      :pinch => merge_vertex(edit faces, far[0], near[0])
+    }
   }
 
   faces
 }
 
-test "holes and handles are counted however the faces are ordered and wound" (
-  sheets: Sheets,
-  seed: u8,
-) {
-  var faces = List<Face>(), expected = Topology { pieces: sheets.size, borders: 0, handles: 0 }
-  for i, surgeries in sheets {
-    faces.append(operated_sheet(surgeries, 100 * i))
-    holes = surgeries.count(surgery => surgery is :hole)
-    expected.borders += 1 + holes
-    expected.handles += surgeries.size - holes
-    if surgeries.has(:twisted_handle) {
-      expected.handles -= 1
-      expected.twists += 2
+const projective_plane: List<Face> = [
+  [0, 1, 2],
+  [0, 2, 3],
+  [0, 3, 4],
+  [0, 4, 5],
+  [0, 5, 1],
+  [1, 2, 4],
+  [2, 3, 5],
+  [3, 4, 1],
+  [4, 5, 2],
+  [5, 1, 3],
+]
+
+fn merge_vertex(edit faces: [Face], from: Int, to: Int) {
+  for edit face in faces {
+    if face.find(from) is some(corner) { face[corner] = to }
+  }
+}
+
+fn Sheet.add_counts(self, edit counts: Topology) {
+  counts.pieces += 1
+  counts.borders += Int(not @is_closed)
+  var twists = 0
+  for surgery in @surgeries {
+    match surgery {
+      :hole => counts.borders += 1
+      :handle => counts.handles += 1
+      :twisted_handle => twists += 2
+      :cross_cap => twists += 1
+      :pinch => counts.pinched_vertices += 1
+
+      // Cutting a fin off makes it a piece with a border, and leaves a slit in the sheet.
+      :fin => {
+        counts.pieces += 1
+        counts.borders += 2
+        counts.branching_edges += 1
+        counts.pinched_vertices += 2
+      }
     }
+  }
+
+  // Three twists are the same as a twist and a handle (Dyck's theorem).
+  while twists > 2 {
+    twists -= 2
+    counts.handles += 1
+  }
+
+  counts.twists += twists
+}
+
+fn expect_known_counts(sheets: [Sheet], seed: u8) {
+  var faces = List<Face>(), expected = Topology { pieces: 0, borders: 0, handles: 0 }
+  for i, sheet in sheets {
+    faces.append(sheet.faces(120 * i))
+    sheet.add_counts(edit expected)
   }
 
   var rng = random.new(seed)
   rng.shuffle(edit faces)
   for edit face in faces { face.swap(0, rng.below(3)) }
-  expect flatten.topology(joined(faces)) == expected
+  mesh = joined(faces)
+  expect flatten.topology(mesh) == expected
+  if expected != (Topology { pieces: 1, borders: 1, handles: 0 }) {
+    expect flatten.onto(mesh, :circle) fails :not_a_disk(found) and found == expected
+  }
+}
+
+test "the parts that were built in are counted however the faces are ordered and wound" (
+  sheets: Sheets,
+  seed: u8,
+) {
+  expect_known_counts(sheets, seed)
+}
+
+test "so is each mix of three parts on one piece, open or closed" {
+  surgeries: Surgeries = [each(Surgery.all), each(Surgery.all), each(Surgery.all)]
+  expect_known_counts([Sheet { surgeries, is_closed: each(false, true) }], 0)
 }
 
 // The textbook's definition: a connected surface with a border, whose Euler characteristic is 1.
@@ -159,9 +237,8 @@ fn tangled(seed: u16, steps: Size, merges: Size) -> List<Face> {
     (a, b) = edges[rng.below(edges.size)]
     (c, d) = edges[rng.below(edges.size)]
     for (from, to) in if rng.below(3) == 0 { [(a, c), (b, d)] } else { [(a, d), (b, c)] } {
-      if faces.any(face => face.has(from) and face.has(to)) { continue }
-      for edit face in faces {
-        if face.find(from) is some(corner) { face[corner] = to }
+      if not faces.any(face => face.has(from) and face.has(to)) {
+        merge_vertex(edit faces, from, to)
       }
     }
   }
