@@ -1,7 +1,8 @@
 import flatten { Mesh, Outline }
+import random
 import vectors { vec3 }
 import ./rules { expect_sound }
-import ./samples { joined, mesh_of, revolved, sheet, star, torus_faces }
+import ./samples { crumpled, joined, mesh_of, revolved, sheet, star, torus_faces }
 
 fn answer(mesh: Mesh, outline: Outline) -> Text {
   _ = flatten.onto(mesh, outline) catch e { return "{e}" }
@@ -39,4 +40,45 @@ test "a patch whose vertices pile up isn't refused, unless it has no area" (
   map = flatten.onto(mesh, outline)
   expect_sound(mesh, map, outline)
   expect map.stretches().all(stretch => 0.0 <= stretch.least <= stretch.most < F64.infinity())
+}
+
+// Turns some of a disk's faces over. It has to be refused unless that's all of them or none, and
+// the refusal has to name two neighbors of which just one was turned.
+fn expect_winding_checked(disk: Mesh, is_turned: [Bool]) {
+  var faces = copy disk.faces
+  for index, edit face in faces {
+    if is_turned[index] { face.swap(index % 3, (index + 1) % 3) }
+  }
+
+  mesh = mesh_of(disk.vertices, faces)
+  if is_turned.all(turned => turned == is_turned[0]) {
+    expect_sound(mesh, flatten.onto(mesh, :circle), :circle)
+    return
+  }
+
+  expect flatten.split_chords(mesh) fails :mixed_winding(_, _)
+  for outline in Outline.all {
+    expect flatten.onto(mesh, outline) fails :mixed_winding(one, other)
+      and is_turned[one] != is_turned[other]
+      and faces[one].count(vertex => faces[other].has(vertex)) == 2
+  }
+}
+
+test "one face that's turned over is found wherever it is" {
+  turned = each(0..50)
+  expect_winding_checked(
+    sheet(5, 5, (x, y) => vec3(x, y, x * y)),
+    List.filled_by(50, face => face == turned),
+  )
+}
+
+test "a disk is refused just when some of its faces are turned over and some aren't" (
+  seed: u16,
+  steps: u8,
+  odds: u8,
+) {
+  disk = crumpled(seed, steps % 30)
+  var rng = random.new(seed)
+  chance = [0.0, 0.05, 0.5, 0.95, 1.0][odds % 5]
+  expect_winding_checked(disk, disk.faces.map(_ => rng.float() < chance))
 }
