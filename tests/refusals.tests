@@ -2,7 +2,7 @@ import flatten { Mesh, Outline }
 import random
 import vectors { vec3 }
 import ./rules { expect_sound }
-import ./samples { crumpled, joined, mesh_of, revolved, sheet, star, torus_faces }
+import ./samples { crumpled, joined, mesh_of, piled_up, revolved, sheet, star, torus_faces }
 
 fn answer(mesh: Mesh, outline: Outline) -> Text {
   _ = flatten.onto(mesh, outline) catch e { return "{e}" }
@@ -23,13 +23,12 @@ test "each refusal says what's wrong" {
     .ends_with(" is squeezed too small for flat coordinates to hold")
 }
 
-// With so few positions, many edges have no length and many faces have no area.
 test "a patch whose vertices pile up isn't refused, unless it has no area" (
   picks: [u8; 25],
   outline: Outline,
 ) {
-  vertices = picks.map(pick => vec3(F64(pick % 3), F64(pick / 3 % 3), F64(pick / 9 % 2)))
-  mesh = mesh_of(vertices, sheet(4, 4, (x, y) => vec3(x, y, 0.0)).faces)
+  mesh = piled_up(picks)
+  vertices = mesh.vertices
   if mesh.faces.all(
     ([a, b, c]) => (vertices[b] - vertices[a]).cross(vertices[c] - vertices[a]).length() == 0.0
   ) {

@@ -1,7 +1,7 @@
 // What has to be true of any map, worked out from the mesh and without the package's help.
 import flatten { FlatMap, Mesh, Outline }
 import math { tau }
-import vectors { Vec2, vec2 }
+import vectors { Vec2, Vec3, vec2 }
 
 pub fn point(map: FlatMap, vertex: Int) -> Vec2<F64> {
   map.points()[vertex] else panic("vertex {vertex} has no flat point")
@@ -31,4 +31,94 @@ pub fn expect_sound(mesh: Mesh, map: FlatMap, outline: Outline) {
   }
 
   expect turns.is_near(1.0, 1e-9)
+  expect_spaced_by_length(mesh, map, outline)
+  for vertex, position in mesh.vertices {
+    if map.points()[vertex] is none or border.has(vertex) { continue }
+    ring = mesh.faces.filter_map(face => {
+      corner = try face.find(vertex)
+      (face[(corner + 1) % 3], face[(corner + 2) % 3])
+    })
+
+    offsets = ring.map(((neighbor, _)) => point(map, neighbor) - point(map, vertex))
+    expect_some_average(offsets)
+
+    // Mean value weights have no value where a neighbor is at the same position.
+    if ring.any(((neighbor, _)) => mesh.vertices[neighbor] == position) { continue }
+    weights = mean_value_weights(mesh, vertex, ring)
+    var sum = vec2(0.0, 0.0), reach = 0.0
+    for i, offset in offsets {
+      sum += offset.scale(weights[i])
+      reach += offset.length() * weights[i]
+    }
+
+    expect sum.length() <= 1e-10 * reach + 1e-15 * math.sum(weights)
+  }
+}
+
+// The circle is one run of edges and the square is four, each of which is shared out by length.
+fn expect_spaced_by_length(mesh: Mesh, map: FlatMap, outline: Outline) {
+  border = map.border()
+  lengths = List.filled_by(border.size, i => {
+    (mesh.vertices[border[(i + 1) % border.size]] - mesh.vertices[border[i]]).length()
+  })
+
+  // A border with no length at all is spaced evenly.
+  least = if lengths.all(length => length == 0.0) { 1.0 } else { 1e-6 * math.sum(lengths) }
+  starts: List<Vec2<F64>> = match outline {
+    :circle => [vec2(1.0, 0.5)]
+    :square => [vec2(0.0, 0.0), vec2(1.0, 0.0), vec2(1.0, 1.0), vec2(0.0, 1.0)]
+  }
+
+  places = starts.map(start => {
+    border.find_where(vertex => point(map, vertex) == start) else panic("nothing is at {start}")
+  })
+
+  expect places[0] == 0 and places.is_sorted()
+  for run, first in places {
+    end = places.get(run + 1) else border.size
+    total = math.sum_of(lengths[first..end], length => max(length, least))
+    for i in first..end {
+      share = math.sum_of(lengths[first..i], length => max(length, least)) / total
+      expected = match outline {
+        :circle => vec2(1.0 + (tau * share).cos(), 1.0 + (tau * share).sin()).scale(0.5)
+        :square => starts[run].mix(starts[(run + 1) % 4], share)
+      }
+
+      expect (point(map, border[i]) - expected).length() < 1e-14
+    }
+  }
+}
+
+// Whatever the formula, some weights from a millionth to 1 have to balance a vertex's neighbors.
+// They do just if, across each neighbor's line, the pull one way is a millionth of the other's.
+fn expect_some_average(offsets: [Vec2<F64>]) {
+  rounding = 1e-15 * F64(offsets.size)
+  for line in offsets {
+    left = math.sum_of(offsets, offset => max(line.cross(offset), 0.0)) / line.length()
+    right = math.sum_of(offsets, offset => max(-line.cross(offset), 0.0)) / line.length()
+    expect min(left, right) >= 1e-6 * max(left, right) - rounding
+  }
+}
+
+// `ring` has the other two corners of each face at the vertex. The weights are those of the first
+// of each pair, with the limits that NOTES.md gives.
+fn mean_value_weights(mesh: Mesh, vertex: Int, ring: [(Int, Int)]) -> List<F64> {
+  center = mesh.vertices[vertex]
+  weights = ring.map(((neighbor, _)) => {
+    beside = ring.filter(((one, other)) => one == neighbor or other == neighbor)
+    tangents = beside.map(((one, other)) => {
+      half_angle_tangent(mesh.vertices[one] - center, mesh.vertices[other] - center)
+    })
+
+    math.sum(tangents) / (mesh.vertices[neighbor] - center).length()
+  })
+
+  largest = weights.max() else panic("an inner vertex has neighbors")
+  weights.map(weight => max(weight, 1e-6 * largest))
+}
+
+fn half_angle_tangent(u: Vec3<F64>, v: Vec3<F64>) -> F64 {
+  (one, other) = (u.normalize_or_zero(), v.normalize_or_zero())
+  least = (1e-5 / 2.0).tan()
+  ((one - other).length() / (one + other).length()).clamp(least, 1.0 / least)
 }

@@ -1,5 +1,5 @@
 // Meshes that the tests share.
-import flatten { Face, Mesh }
+import flatten { Face, Mesh, Outline }
 import math { tau }
 import random
 import vectors { Vec3, vec3 }
@@ -84,6 +84,27 @@ pub fn crumpled(seed: u16, steps: Size, closing_odds: Size = 2) -> Mesh {
   }
 
   mesh_of(List.filled_by(size, _ => vec3(rng.float(), rng.float(), rng.float())), faces)
+}
+
+// A crumpled disk that fits the outline. For the square, its ears are split, and it gets another
+// face if it had only three vertices on its border.
+pub fn crumpled_for(outline: Outline, seed: u16, steps: Size) -> Mesh {
+  var mesh = crumpled(seed, steps)
+  if outline is :circle { return mesh }
+  all = Set.of(mesh.faces.flat_map(([a, b, c]) => [(a, b), (b, c), (c, a)]))
+  if all.keys().filter(((a, b)) => not all.has((b, a))) is [(a, b), _, _] {
+    mesh = mesh_of(mesh.vertices + [vec3(0.5, 0.5, 0.5)], mesh.faces + [[b, a, mesh.vertices.size]])
+  }
+
+  split = flatten.split_chords(mesh) catch e { panic("a sample isn't a disk: {e}") }
+  split.mesh
+}
+
+// A grid of 4 by 4 cells. With so few positions, many edges have no length and many faces have no
+// area.
+pub fn piled_up(picks: [u8; 25]) -> Mesh {
+  vertices = picks.map(pick => vec3(F64(pick % 3), F64(pick / 3 % 3), F64(pick / 9 % 2)))
+  mesh_of(vertices, grid_faces(4, 4, (x, y) => 5 * y + x))
 }
 
 // A wheel around vertex 0, with a face sticking out from each edge of its rim.

@@ -1,8 +1,8 @@
 import flatten { Mesh }
 import vectors { vec2, vec3 }
-import ./plain { plain_circle }
+import ./plain { plain_circle, plain_points }
 import ./rules { expect_sound, point }
-import ./samples { crumpled, joined, mesh_of, revolved, sheet, star }
+import ./samples { crumpled, crumpled_for, joined, mesh_of, revolved, sheet, star }
 
 test "a flat rectangle is just scaled, however long it is" {
   length = each(1.0, 3.0, 1000.0)
@@ -35,6 +35,33 @@ test "a patch that can't fit the square is refused, and still fits the circle" {
   expect_sound(star(4), flatten.onto(star(4), :square), :square)
   expect flatten.onto(star(5), :square) fails :too_many_ears(5)
   expect_sound(star(5), flatten.onto(star(5), :circle), :circle)
+}
+
+test "a crumpled disk lies where the plain solve puts it, given its border" (seed: u16, steps: u8) {
+  mesh = crumpled_for(:square, seed, steps % 50)
+  map = flatten.onto(mesh, :square)
+  expect_sound(mesh, map, :square)
+  expected = plain_points(mesh, Map.of(map.border(), vertex => (vertex, point(map, vertex))))
+  for vertex, flat in expected { expect (point(map, vertex) - flat).length() < 1e-9 }
+}
+
+test "each side of a bent, uneven patch is spaced by its own lengths" {
+  // Along the first side, the edges are 5 and 15 long. Along the third, they're both 12.
+  mesh =
+    sheet(2, 2, (x, y) => vec3(12.0 * x * x, 0.0, 16.0 * x * x).mix(vec3(24.0 * x, 20.0, 0.0), y))
+  map = flatten.onto(mesh, :square)
+  expect (point(map, 1) - vec2(0.25, 0.0)).length() < 1e-15
+  expect (point(map, 7) - vec2(0.5, 1.0)).length() < 1e-15
+  expect_sound(mesh, map, :square)
+}
+
+test "a face with no area on the surface gets some in the square" {
+  plain = sheet(4, 4, (x, y) => vec3(x, y, x * y))
+  [a, b, c] = plain.faces[each(0..32)]
+  var vertices = copy plain.vertices
+  vertices[a] = vertices[b].mix(vertices[c], each(0.0, 0.5, 1.0))
+  mesh = mesh_of(vertices, plain.faces)
+  expect_sound(mesh, flatten.onto(mesh, :square), :square)
 }
 
 test "the square is only refused if no choice of corners would do" (
