@@ -1,6 +1,6 @@
 import flatten { Mesh, Outline }
 import random
-import vectors { vec3 }
+import vectors { Vec3, vec3 }
 import ./rules { expect_sound }
 import ./samples { crumpled, joined, mesh_of, piled_up, revolved, sheet, star, torus_faces }
 
@@ -39,6 +39,25 @@ test "a patch whose vertices pile up isn't refused, unless it has no area" (
   map = flatten.onto(mesh, outline)
   expect_sound(mesh, map, outline)
   expect map.stretches().all(stretch => 0.0 <= stretch.least <= stretch.most < F64.infinity())
+}
+
+test "such a patch gets the same map when it faces the other way" (
+  picks: [u8; 25],
+  outline: Outline,
+) {
+  expect_same_when_reflected(piled_up(picks), outline)
+}
+
+test "so does one that's all at one point but for two vertices" {
+  var picks = [u8(0); 25]
+  (picks[18], picks[19]) = (16, 1)
+  expect_same_when_reflected(piled_up(picks), each(Outline.all))
+}
+
+fn expect_same_when_reflected(mesh: Mesh, outline: Outline) {
+  map = flatten.onto(mesh, outline) catch :no_area { return }
+  reflected = mesh_of(mesh.vertices.map(vertex => Vec3.zero() - vertex), mesh.faces)
+  expect flatten.onto(reflected, outline).points() == map.points()
 }
 
 // Turns some of a disk's faces over. It has to be refused unless that's all of them or none, and
