@@ -1,7 +1,7 @@
-import flatten
+import flatten { FlatMap, Mesh, Outline }
 import math { pi }
 import vectors { vec2, vec3 }
-import ./samples { crumpled, mesh_of, sheet }
+import ./samples { crumpled_for, mesh_of, piled_up, revolved, sheet }
 
 test "a folded sheet of paper isn't distorted" {
   mesh = sheet(4, 4, (x, y) => vec3(5.0 * min(x, 0.5), 5.0 * y, 5.0 * max(x - 0.5, 0.0)))
@@ -22,14 +22,39 @@ test "a rectangle of 4 by 1 is doubled one way and halved the other, in any unit
   }
 }
 
-test "the stretches are the extremes over all directions" (seed: u16, steps: u8) {
-  mesh = crumpled(seed, steps % 12)
-  map = flatten.onto(mesh, :circle)
+test "a sheared square is stretched by the golden ratio" {
+  map = flatten.onto(sheet(1, 1, (x, y) => vec3(x + y, y, 0.0)), :square)
+  golden = (1.0 + 5.0.sqrt()) / 2.0
+  for stretch in map.stretches() {
+    expect stretch.most.is_near(golden, 1e-14) and stretch.least.is_near(1.0 / golden, 1e-14)
+  }
+}
+
+test "the stretches are the extremes over all directions" (seed: u16, steps: u8, outline: Outline) {
+  mesh = crumpled_for(outline, seed, steps % 12)
+  expect_true_stretches(mesh, flatten.onto(mesh, outline))
+}
+
+test "so are those of a dome, and of a sock" {
+  mesh = each(
+    revolved(9, 4, ring => ((ring / 3.0).sin(), (ring / 3.0).cos())),
+    revolved(6, 10, ring => (1.0, ring / 2.0)),
+  )
+  expect_true_stretches(mesh, flatten.onto(mesh, each(Outline.all)))
+}
+
+test "so are those of a patch whose vertices pile up" (picks: [u8; 25], outline: Outline) {
+  mesh = piled_up(picks)
+  map = flatten.onto(mesh, outline) catch :no_area { return }
+  expect_true_stretches(mesh, map)
+}
+
+fn expect_true_stretches(mesh: Mesh, map: FlatMap) {
   var flat_area = 0.0, surface_area = 0.0
   for face, [a, b, c] in mesh.faces {
     [p, q, r] = map.triangle(face)
     (u, v) = (mesh.vertices[b] - mesh.vertices[a], mesh.vertices[c] - mesh.vertices[a])
-    twice_area = (q - p).cross(r - p)
+    twice_area = math.exact_dot([q.x - p.x, p.y - q.y], [r.y - p.y, r.x - p.x])
     ratios = List.filled_by(180, degrees => {
       step = vec2((pi * F64(degrees) / 180.0).cos(), (pi * F64(degrees) / 180.0).sin())
       moved = u.scale(step.cross(r - p) / twice_area) + v.scale((q - p).cross(step) / twice_area)
@@ -43,6 +68,7 @@ test "the stretches are the extremes over all directions" (seed: u16, steps: u8)
     expect ratios.any(ratio => ratio >= 0.9999 * stretch.most)
     expect ratios.any(ratio => ratio <= stretch.least.hypot(0.009 * stretch.most))
     expect (stretch.area() * map.scale().powi(2) * twice_area).is_near(u.cross(v).length(), 1e-9)
+    expect (stretch.least == 0.0) == (u.cross(v).length() == 0.0)
     flat_area += twice_area
     surface_area += u.cross(v).length()
   }
