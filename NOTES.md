@@ -22,4 +22,4 @@
 - A face with no area on the surface is accepted, and gets some in the map. Its least stretch is 0. To allow that, no border edge gets much less than a millionth of the border's length, and no neighbor has less than a millionth of the largest weight at its vertex.
 - Flat coordinates are multiples of 2^-52.
 - Where several spots share a position, `to_flat` returns one of them.
-- Lookups allow about 1e-12 of the patch's or the map's size beyond `within`, for rounding. They return none for a point that isn't finite, or that's more patch widths away than a float can count. A `within` that's negative or NaN is the caller's mistake, and panics.
+- Lookups allow about 1e-12 of the patch's or the map's size beyond `within`, for rounding. `to_flat` also allows one step between floats in each coordinate that varies over the patch, which is about 1e-9 at 5,000,000. They return none for a point that isn't finite, or that's more patch widths away than a float can count. A `within` that's negative or NaN is the caller's mistake, and panics.

@@ -110,9 +110,10 @@ pub fn FlatMap.to_surface(self, flat: Vec2<F64>, within: Distance = 0.0) -> Spot
 }
 
 // Returns the spot of the surface that's nearest to a position, or none if that's farther away than
-// `within`, which is in the mesh's units.
+// `within`, which is in the mesh's units. A spot's own position is found even if `within` is 0.
 pub fn FlatMap.to_flat(self, position: Vec3<F64>, within: Distance = F64.infinity()) -> Spot? {
-  (face, shares) = try @surface.nearest(@frame.local(position), @frame.local_length(within))
+  reach = @frame.local_length(within) + @frame.rounding
+  (face, shares) = try @surface.nearest(@frame.local(position), reach)
   @spot(face, shares)
 }
 

@@ -137,3 +137,63 @@ test "so does a position that's off the surface" (patch: Patch, x: i8, y: i8, z:
     expect map.to_flat(position, within: distance - allowed) is none
   }
 }
+
+// Takes a flat point to the surface and back.
+fn expect_flat_comes_home(mesh: Mesh, map: FlatMap, flat: Vec2<F64>) {
+  spot = map.to_surface(flat) else panic("{flat} is on the map")
+  home = map.to_flat(spot.position, within: 0.0) else panic("{spot.position} is on the surface")
+  expect (home.position - spot.position).length() <= rounding(mesh)
+
+  // Another face may have the same position, and so may other points of a face with no area.
+  least = map.stretches()[spot.face].least * map.scale()
+  if home.face == spot.face and least > 0.0 {
+    expect (home.flat - flat).length() <= flat_rounding + rounding(mesh) / least
+  }
+}
+
+test "a flat point comes home, with no margin, wherever the patch is" (patch: Patch) {
+  mesh = patch.mesh()
+  map = flatten.onto(mesh, patch.outline)
+  var rng = random.new(patch.seed)
+  for face in 0..mesh.faces.size {
+    expect_flat_comes_home(mesh, map, flat_at(map, face, some_weights(edit rng)))
+  }
+}
+
+fn surveyed_hill() -> Mesh {
+  sheet(8, 8, (x, y) => vec3(500_000.0 + x, 5_000_000.0 + y, 300.0 + x * x - y * y))
+}
+
+test "on a small hill in survey coordinates, that's to within a billionth of the map" {
+  map = flatten.onto(surveyed_hill(), :square)
+  var rng = random.new(1)
+  for _ in 0..500 {
+    flat = vec2(rng.float(), rng.float())
+    spot = map.to_surface(flat) else panic("the map fills the square")
+    expect map.to_flat(spot.position, within: 0.0) is some(home)
+      and (home.flat - flat).length() < 1e-9
+  }
+}
+
+test "the allowance for that is no more than the rounding of the patch's own coordinates" {
+  hill = flatten.onto(surveyed_hill(), :square)
+  expect hill.to_flat(vec3(500_000.0, 5_000_000.0, 300.0 + 3e-9), within: 0.0) is none
+
+  // All of this wall has the same x, so that's never rounded, however large it is.
+  wall = flatten.onto(sheet(2, 2, (x, y) => vec3(1e300, x, y)), :square)
+  expect wall.to_flat(vec3(1e300, 1.0, 0.5), within: 0.0) is not none
+  expect wall.to_flat(vec3(1e300, 1.0 + 1e-11, 0.5), within: 0.0) is none
+}
+
+test "a position is found again on a patch of the smallest floats, or of the largest" {
+  largest = F64.max_value()
+  (low, high) = each((0.0, 1.0.ldexp(-1064)), (1.5.ldexp(971), largest), (-largest, largest))
+  mesh = sheet(2, 2, (x, y) => vec3(x, y, x * y).map(t => low * (1.0 - t) + high * t))
+  map = flatten.onto(mesh, :square)
+  for x in 0..=7 {
+    for y in 0..=7 {
+      spot = map.to_surface(vec2(F64(x) / 7.0, F64(y) / 7.0)) else panic("the map fills the square")
+      expect spot.position.is_finite() and map.to_flat(spot.position, within: 0.0) is not none
+    }
+  }
+}
