@@ -4,14 +4,18 @@
 - **What should the square do with a patch that can't fit it?** A border of three vertices can't reach four corners, and a part that an inner edge cuts off from the rest (an ear) collapses unless it gets a corner. The spec doesn't say. Such a patch is refused with its own reason, and the mesh is never changed silently: the caller can remove the ears with `split_chords`.
 - **What are the counts of a mesh that isn't a surface?** Borders and handles have no usual meaning where three faces share an edge, or sheets touch at a vertex. The counts are those of the mesh cut apart at those places, and the places are counted too.
 - **Is a disk whose faces disagree about their front acceptable?** It's refused, since some of its faces would come out flipped.
-- **Is it acceptable to refuse a disk that's a very long, thin tube?** Averaging shrinks a closed tube about 2.7 times for each radius of its length, so past some 30 radii its end is too small for 64-bit floats. The spec only allows success without a collapse, so that's refused as `:folded`.
+- **Is it acceptable to refuse a disk that's a very long, thin tube?** Averaging shrinks a closed tube about 2.7 times for each radius of its length, so past some 35 radii its end is too small for 64-bit floats. The spec only allows success without a collapse, so that's refused as `:folded`.
+- **Should a tube that only just fits be refused too?** Near its end, a face is only a few steps of the flat coordinates wide. A position comes home to within 1e-11 radii on a tube that's 10 radii long, 0.005 at 30, and half a radius at 35. It's accepted, since nothing is folded and its stretches show the loss (rule 5).
 
 ## Rules that must always hold
 1. A map that I'm given has no flipped or collapsed triangle.
 2. My border goes once around the target, on its outline, in the order that it has on the mesh.
 3. A mesh that isn't a disk is refused, and the counts of its pieces, borders and handles are exact.
 4. Each inner vertex is a positive weighted average of its neighbors.
-5. A position that I convert to the other side and back comes home.
+5. A position that I convert to the other side and back comes home, but for rounding, which the stretch magnifies. Call 2e-15 of the patch's largest coordinate its *rounding*.
+   - A spot's flat point and position are always found again, even with `within: 0.0`. They're where its face and weights say, to within 1e-15 and the rounding.
+   - A position comes home to within the rounding plus 1e-15 × `scale()` × `most`, for the most stretched face that's within 1e-15 of its flat point.
+   - A flat point comes home to within 1e-15 plus the rounding ÷ (`scale()` × `least`), for the least stretched face on the way. Where the surface touches itself or a face has no area, it may come to another spot with the same position.
 6. The stretch that's reported for a face is what the map does to that face.
 
 ## Other rules

@@ -35,7 +35,7 @@ fn Patch.mesh(self) -> Mesh {
 }
 
 // The errors that NOTES.md allows in a flat point, and in a position.
-const flat_rounding = 2e-15
+const flat_rounding = 1e-15
 
 fn rounding(mesh: Mesh) -> F64 {
   2e-15 * (mesh.vertices.map(vertex => vertex.max_abs_component()).max() else 0.0)
@@ -160,6 +160,19 @@ test "a flat point comes home, with no margin, wherever the patch is" (patch: Pa
   }
 }
 
+test "on a hill, which never touches itself, it does so whichever face it comes to" (patch: Patch) {
+  mesh = Patch { ..patch, shape: :hill }.mesh()
+  map = flatten.onto(mesh, patch.outline)
+  least = map.stretches().map(stretch => stretch.least).min() else panic("there are faces")
+  var rng = random.new(patch.seed)
+  for face in 0..mesh.faces.size {
+    flat = flat_at(map, face, some_weights(edit rng))
+    spot = map.to_surface(flat) else panic("{flat} is on the map")
+    expect map.to_flat(spot.position, within: 0.0) is some(home)
+      and (home.flat - flat).length() <= flat_rounding + rounding(mesh) / (least * map.scale())
+  }
+}
+
 fn surveyed_hill() -> Mesh {
   sheet(8, 8, (x, y) => vec3(500_000.0 + x, 5_000_000.0 + y, 300.0 + x * x - y * y))
 }
@@ -196,4 +209,45 @@ test "a position is found again on a patch of the smallest floats, or of the lar
       expect spot.position.is_finite() and map.to_flat(spot.position, within: 0.0) is not none
     }
   }
+}
+
+// The most surface length for a flat length, among the faces within rounding of a flat point.
+fn magnification(mesh: Mesh, map: FlatMap, spot: Spot) -> F64 {
+  var most = map.stretches()[spot.face].most
+  for face in 0..mesh.faces.size {
+    [a, b, c] = map.triangle(face)
+    if [(a, b), (b, c), (c, a)].any(
+      ((from, to)) => distance_to_edge(spot.flat, from, to) <= flat_rounding
+    ) {
+      most = max(most, map.stretches()[face].most)
+    }
+  }
+
+  most * map.scale()
+}
+
+// Takes a position in each face to the map and back, and returns the worst miss.
+fn worst_return(mesh: Mesh, map: FlatMap, seed: u16) -> F64 {
+  var rng = random.new(seed), worst = 0.0
+  for face in 0..mesh.faces.size {
+    position = position_at(mesh, face, some_weights(edit rng))
+    spot = map.to_flat(position) else panic("there's no limit")
+    home = map.to_surface(spot.flat) else panic("{spot.flat} is on the map")
+    miss = (home.position - position).length()
+    expect miss <= rounding(mesh) + flat_rounding * magnification(mesh, map, spot)
+    worst = max(worst, miss)
+  }
+
+  worst
+}
+
+test "a position comes home but for rounding, which the stretch magnifies" (patch: Patch) {
+  mesh = patch.mesh()
+  _ = worst_return(mesh, flatten.onto(mesh, patch.outline), patch.seed)
+}
+
+test "a position near the end of a sock comes home less closely the longer that is" {
+  (radii, allowed) = each((10, 1e-11), (20, 1e-7), (30, 0.005), (35, 0.5))
+  mesh = revolved(12, 2 * radii, ring => (1.0, ring / 2.0))
+  expect worst_return(mesh, flatten.onto(mesh, each(Outline.all)), 1) < allowed
 }
