@@ -5,7 +5,7 @@ pub module
 import vectors { Vec2, Vec3 }
 import ./src/averages
 import ./src/disk { Disk }
-import ./src/edges { Edges }
+import ./src/edges { Edges, are_branching_edges }
 import ./src/frame { Frame }
 import ./src/layout { Layout, goes_once_around, is_upright, snap }
 import ./src/locator { Locator }
@@ -48,7 +48,13 @@ pub data Spot {
 pub type Distance = F64 where it >= 0.0
 
 // Counts the pieces, borders and handles of any mesh. A vertex that no face uses isn't counted.
-pub fn topology(mesh: Mesh) -> Topology { topologies.count(mesh, Edges.of(mesh.faces)) }
+pub fn topology(mesh: Mesh) -> Topology {
+  claim any edges: List<(Int, Int)> {
+    are_branching_edges(mesh.faces, edges) and result.branching_edges == edges.size
+  }
+
+  topologies.count(mesh, Edges.of(mesh.faces))
+}
 
 // Spaces the mesh's border around the outline, and puts each inner vertex at a positive weighted
 // average of its neighbors.

@@ -45,9 +45,10 @@ pub fn Mesh.new(take vertices: List<Vec3<F64>>, take faces: List<Face>) -> Mesh 
 
 pub spec fn is_well_formed(vertices: [Vec3<F64>], faces: [Face]) -> Bool {
   (every vertex in vertices { vertex.is_finite() }) and every face in faces {
-    (every vertex in face { 0 <= vertex < vertices.size })
-      and face[0] != face[1]
-      and face[1] != face[2]
-      and face[2] != face[0]
+    (every vertex in face { 0 <= vertex < vertices.size }) and has_three_vertices(face)
   }
+}
+
+pub spec fn has_three_vertices(face: Face) -> Bool {
+  face[0] != face[1] and face[1] != face[2] and face[2] != face[0]
 }

@@ -44,6 +44,8 @@ pub Topology is Shown {
 data Piece { euler: Int = 0, borders: Int = 0 }
 
 pub fn count(mesh: Mesh, edges: Edges) -> Topology {
+  claim result.branching_edges == edges.branching.size
+
   // A fan is a set of corners that are joined around a vertex. Face f has two skins, 2f in front
   // and 2f + 1 behind, which only meet if its piece is one-sided.
   var faces = UnionFind.new(), fans = UnionFind.new(), skins = UnionFind.new()
@@ -86,7 +88,7 @@ pub fn count(mesh: Mesh, edges: Edges) -> Topology {
     pieces: pieces.size,
     borders: 0,
     handles: 0,
-    branching_edges: edges.branching,
+    branching_edges: edges.branching.size,
     pinched_vertices: fans_at.count(number => number > 1),
   }
 
