@@ -4,7 +4,7 @@ pub module
 
 import vectors { Vec2, Vec3 }
 import ./src/averages
-import ./src/disk { Disk }
+import ./src/disk { Disk, disagree, is_wound_alike }
 import ./src/edges { Edges, are_branching_edges }
 import ./src/frame { Frame }
 import ./src/layout { Layout, goes_once_around, is_upright, snap }
@@ -66,6 +66,8 @@ pub fn onto(mesh: Mesh, outline: Outline) -> FlatMap fails Refusal {
   claim if succeeds { goes_once_around(result.points(), result.border()) }
   claim (fails :not_a_disk(_)) == not topology(mesh).is_disk()
   claim if fails :not_a_disk(counts) { counts == topology(mesh) }
+  claim if succeeds { is_wound_alike(mesh.faces) }
+  claim if fails :mixed_winding(one, other) { disagree(mesh.faces, one, other) }
 
   disk = Disk.of(mesh)
   frame = Frame.around(mesh)

@@ -1,8 +1,10 @@
 // Accepts a mesh that's a disk, and traces its border.
-import ./edges { Edges, Side }
-import ./mesh { Mesh }
+import ./edges { Edges, Side, faces_at, is_side }
+import ./mesh { Face, Mesh, has_three_vertices }
 import ./refusal { Refusal }
 import ./topology
+
+part proofs/disk
 
 pub type Disk {
   pub readonly edges: Edges,
@@ -11,6 +13,12 @@ pub type Disk {
 }
 
 pub fn Disk.of(mesh: Mesh) -> Disk fails Refusal {
+  claim if succeeds {
+    result.edges.describes(mesh.faces) and is_wound_alike(mesh.faces)
+  }
+
+  claim if fails :mixed_winding(one, other) { disagree(mesh.faces, one, other) }
+
   edges = Edges.of(mesh.faces)
   counts = topology.count(mesh, edges)
   if not counts.is_disk() { fail :not_a_disk(counts) }
@@ -18,6 +26,7 @@ pub fn Disk.of(mesh: Mesh) -> Disk fails Refusal {
     if one.from == other.from { fail :mixed_winding(one.face(), other.face()) }
   }
 
+  proof pairs_agree(mesh.faces, edges)
   Disk { border: trace_border(edges.open), edges }
 }
 
@@ -37,4 +46,24 @@ fn trace_border(sides: [Side]) -> List<Int> {
   }
 
   border
+}
+
+pub spec fn runs_along(face: Face, from: Int, to: Int) -> Bool {
+  (face[0], face[1]) == (from, to)
+    or (face[1], face[2]) == (from, to)
+    or (face[2], face[0]) == (from, to)
+}
+
+// These two faces run the same way along an edge, so one's front meets the other's back.
+pub spec fn disagree(faces: [Face], one: Int, other: Int) -> Bool {
+  0 <= one < faces.size and 0 <= other < faces.size and one != other and any k in 0..3 {
+    runs_along(faces[other], faces[one][k], faces[one][(k + 1) % 3])
+  }
+}
+
+// This rules out an edge with three faces too, since two of those would run the same way.
+pub spec fn is_wound_alike(faces: [Face]) -> Bool {
+  every one in 0..faces.size {
+    every other in 0..faces.size { not disagree(faces, one, other) }
+  }
 }

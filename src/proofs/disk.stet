@@ -1,0 +1,63 @@
+// Why checking each pair of sides is enough for the whole mesh to be wound alike.
+part of disk
+
+proof fn pairs_agree(faces: [Face], edges: Edges) {
+  require faces.size <= 1 << 56, every face in faces { has_three_vertices(face) }
+  require edges.describes(faces), edges.branching.is_empty()
+  require every pair in edges.inner { pair.0.from != pair.1.from }
+
+  claim is_wound_alike(faces)
+
+  prove every one in 0..faces.size {
+    every other in 0..faces.size {
+      every k in 0..3 {
+        one == other or not runs_along(faces[other], faces[one][k], faces[one][(k + 1) % 3])
+      }
+    }
+  } by {
+    side_is_alone(
+      faces,
+      edges,
+      Side { index: 3 * one + k, from: faces[one][k], to: faces[one][(k + 1) % 3] },
+      other,
+    )
+  }
+}
+
+proof fn side_is_alone(faces: [Face], edges: Edges, side: Side, other: Int) {
+  require every face in faces { has_three_vertices(face) }
+  require edges.describes(faces), edges.branching.is_empty()
+  require every pair in edges.inner { pair.0.from != pair.1.from }
+  require is_side(faces, side), 0 <= other < faces.size
+
+  claim other == side.index / 3 or not runs_along(faces[other], side.from, side.to)
+
+  if other == side.index / 3 or not runs_along(faces[other], side.from, side.to) { return }
+  prove not edges.branching.has((min(side.from, side.to), max(side.from, side.to)))
+  prove faces_at(faces, side.from, side.to) == faces_at(faces, side.to, side.from)
+  faces_at_least(faces, side.from, side.to, side.index / 3, other, other)
+  prove faces_at(faces, side.from, side.to) == 2
+  prove edges.lists(side)
+  if edges.inner.first_where(pair => side == pair.0 or side == pair.1) is some(pair) {
+    twin = if side == pair.0 { pair.1 } else { pair.0 }
+    prove is_side(faces, twin) and twin.from == side.to and twin.to == side.from
+    prove twin.index / 3 != other and twin.index / 3 != side.index / 3
+    faces_at_least(faces, side.from, side.to, side.index / 3, other, twin.index / 3)
+  }
+}
+
+// An edge's count includes each of these three that's a different face of it.
+proof fn faces_at_least(faces: [Face], a: Int, b: Int, i: Int, j: Int, k: Int) {
+  decreases faces.size
+
+  claim faces_at(faces, a, b)
+    >= Int(has_edge(faces, i, a, b))
+      + Int(j != i and has_edge(faces, j, a, b))
+      + Int(k != i and k != j and has_edge(faces, k, a, b))
+
+  if faces.size > 0 { faces_at_least(faces[..faces.size - 1], a, b, i, j, k) }
+}
+
+spec fn has_edge(faces: [Face], face: Int, a: Int, b: Int) -> Bool {
+  0 <= face < faces.size and faces[face].has(a) and faces[face].has(b)
+}
