@@ -4,6 +4,7 @@ pub module
 
 import vectors { Vec2, Vec3 }
 import ./src/averages
+import ./src/border as borders { is_border_of }
 import ./src/disk { Disk, disagree, is_wound_alike }
 import ./src/edges { Edges, are_branching_edges }
 import ./src/frame { Frame }
@@ -63,6 +64,7 @@ pub fn onto(mesh: Mesh, outline: Outline) -> FlatMap fails Refusal {
     every face in mesh.faces { is_upright(result.points(), face) }
   }
 
+  claim if succeeds { is_border_of(mesh.faces, result.border()) }
   claim if succeeds { goes_once_around(result.points(), result.border()) }
   claim (fails :not_a_disk(_)) == not topology(mesh).is_disk()
   claim if fails :not_a_disk(counts) { counts == topology(mesh) }
@@ -80,9 +82,9 @@ pub fn onto(mesh: Mesh, outline: Outline) -> FlatMap fails Refusal {
   averages.solve(weights.mean_value(positions, mesh.faces, disk.edges.inner), edit points)
 
   snapped = points.map(point => point.map(p => snap(p)))
-  layout = Layout.new(snapped, mesh.faces, border.map(((vertex, _)) => vertex)) catch folded {
-    fail :folded(folded.face)
-  }
+  order = border.map(placed => placed.0)
+  proof borders.any_start_will_do(mesh.faces, disk.border, order)
+  layout = Layout.new(snapped, mesh.faces, order) catch folded { fail :folded(folded.face) }
 
   distortion = stretch.measure(layout, positions)
 

@@ -1,6 +1,7 @@
 // Accepts a mesh that's a disk, and traces its border.
+import ./border as borders { is_border_edge, is_border_of }
 import ./edges { Edges, Side, faces_at, is_side }
-import ./mesh { Face, Mesh, has_three_vertices }
+import ./mesh { Face, Mesh, has_three_vertices, runs_along }
 import ./refusal { Refusal }
 import ./topology
 
@@ -14,7 +15,7 @@ pub type Disk {
 
 pub fn Disk.of(mesh: Mesh) -> Disk fails Refusal {
   claim if succeeds {
-    result.edges.describes(mesh.faces) and is_wound_alike(mesh.faces)
+    is_wound_alike(mesh.faces) and is_border_of(mesh.faces, result.border)
   }
 
   claim if fails :mixed_winding(one, other) { disagree(mesh.faces, one, other) }
@@ -27,7 +28,8 @@ pub fn Disk.of(mesh: Mesh) -> Disk fails Refusal {
   }
 
   proof pairs_agree(mesh.faces, edges)
-  Disk { border: trace_border(edges.open), edges }
+  proof open_sides_are_the_border(mesh.faces, edges)
+  Disk { border: borders.trace(edges.open), edges }
 }
 
 // The inner edges that join two border vertices, as pairs of indexes into the border.
@@ -35,23 +37,6 @@ pub fn Disk.chords(self) -> List<(Int, Int)> {
   var place_of = Map<Int, Int>()
   for place, vertex in @border { place_of[vertex] = place }
   @edges.inner.filter_map(((side, _)) => (try place_of.get(side.from), try place_of.get(side.to)))
-}
-
-fn trace_border(sides: [Side]) -> List<Int> {
-  next = Map.of(sides, side => (side.from, side.to))
-  var vertex = next.keys().min() else panic("a disk has a border"), border = List<Int>()
-  for _ in sides {
-    border.push(vertex)
-    vertex = next.get(vertex) else panic("a disk's border is a loop")
-  }
-
-  border
-}
-
-pub spec fn runs_along(face: Face, from: Int, to: Int) -> Bool {
-  (face[0], face[1]) == (from, to)
-    or (face[1], face[2]) == (from, to)
-    or (face[2], face[0]) == (from, to)
 }
 
 // These two faces run the same way along an edge, so one's front meets the other's back.

@@ -57,7 +57,9 @@ pub fn Layout.new(
 
   claim succeeds == every face in old faces { is_upright(old points, face) }
   claim if succeeds {
-    identical(result.points, old points) and result.faces == old faces
+    identical(result.points, old points)
+      and result.faces == old faces
+      and result.border == old border
   }
 
   if faces.find_where(face => not has_positive_area(points, face)) is some(face) {

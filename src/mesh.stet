@@ -52,3 +52,9 @@ pub spec fn is_well_formed(vertices: [Vec3<F64>], faces: [Face]) -> Bool {
 pub spec fn has_three_vertices(face: Face) -> Bool {
   face[0] != face[1] and face[1] != face[2] and face[2] != face[0]
 }
+
+pub spec fn runs_along(face: Face, from: Int, to: Int) -> Bool {
+  (face[0], face[1]) == (from, to)
+    or (face[1], face[2]) == (from, to)
+    or (face[2], face[0]) == (from, to)
+}

@@ -1,6 +1,7 @@
 // Spaces a border around the target, in proportion to the lengths of its edges.
 import math { tau }
 import vectors { Vec2, Vec3, vec2 }
+import ./border as borders { is_rotation }
 import ./corners
 import ./disk { Disk }
 import ./measures { corner_angle, edge_length }
@@ -21,6 +22,8 @@ pub fn place_border(
   faces: [Face],
   outline: Outline,
 ) -> List<(Int, Vec2<F64>)> fails Refusal {
+  claim if succeeds { is_rotation(result.map(placed => placed.0), disk.border) }
+
   border = disk.border
   lengths = edge_lengths(border, positions)
   turns = starts(lengths)
@@ -36,15 +39,19 @@ pub fn place_border(
 
 // Each side is spaced on its own, so that a vertex lands on each corner and the square is filled.
 fn around_square(border: [Int], lengths: [F64], corner_places: [Int; 4]) -> List<(Int, Vec2<F64>)> {
-  var placed = List<(Int, Vec2<F64>)>()
+  claim is_rotation(result.map(placed => placed.0), border)
+
+  var points = List<Vec2<F64>>()
   for side, first in corner_places {
     count = (corner_places[(side + 1) % 4] - first).floor_mod(border.size)
-    places = List.filled_by(count, i => (first + i) % border.size)
-    for i, along in starts(places.map(place => lengths[place])) {
-      placed.push((border[places[i]], on_square(side, along)))
+    for along in starts(List.filled_by(count, i => lengths[(first + i) % border.size])) {
+      points.push(on_square(side, along))
     }
   }
 
+  order = border[corner_places[0]..] + border[..corner_places[0]]
+  placed = List.filled_by(order.size, place => (order[place], points[place]))
+  prove placed.map(each => each.0) == order
   placed
 }
 
