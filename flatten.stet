@@ -8,7 +8,7 @@ import ./src/border as borders { is_border_of }
 import ./src/disk { Disk, disagree, is_wound_alike }
 import ./src/edges { Edges, are_branching_edges }
 import ./src/frame { Frame }
-import ./src/layout { Layout, goes_once_around, is_upright, snap }
+import ./src/layout { Layout, follows_outline, goes_once_around, is_upright, snap }
 import ./src/locator { Locator }
 import ./src/measures { face_area }
 import ./src/mesh as meshes
@@ -64,7 +64,16 @@ pub fn onto(mesh: Mesh, outline: Outline) -> FlatMap fails Refusal {
     every face in mesh.faces { is_upright(result.points(), face) }
   }
 
+  claim if succeeds {
+    every index, face in mesh.faces {
+      every k in 0..3 {
+        identical(some(result.triangle(index)[k]), result.points()[face[k]])
+      }
+    }
+  }
+
   claim if succeeds { is_border_of(mesh.faces, result.border()) }
+  claim if succeeds { follows_outline(result.points(), result.border(), outline) }
   claim if succeeds { goes_once_around(result.points(), result.border()) }
   claim (fails :not_a_disk(_)) == not topology(mesh).is_disk()
   claim if fails :not_a_disk(counts) { counts == topology(mesh) }
@@ -84,7 +93,9 @@ pub fn onto(mesh: Mesh, outline: Outline) -> FlatMap fails Refusal {
   snapped = points.map(point => point.map(p => snap(p)))
   order = border.map(placed => placed.0)
   proof borders.any_start_will_do(mesh.faces, disk.border, order)
-  layout = Layout.new(snapped, mesh.faces, order) catch folded { fail :folded(folded.face) }
+  layout = Layout.new(snapped, mesh.faces, order, outline) catch folded {
+    fail :folded(folded.face)
+  }
 
   distortion = stretch.measure(layout, positions)
 

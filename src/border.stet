@@ -67,7 +67,7 @@ pub spec fn has_step(border: [Int], from: Int, to: Int) -> Bool {
   any i in 0..border.size { border[i] == from and after(border, i) == to }
 }
 
-spec fn after(border: [Int], i: Int) -> Int {
+pub spec fn after(border: [Int], i: Int) -> Int {
   require 0 <= i < border.size
 
   if i + 1 < border.size { border[i + 1] } else { border[0] }

@@ -12,6 +12,8 @@ type Ear = List<Int>
 // Returns four places in order, with one in each ear. `angles` has the surface's angle at each
 // place, and `turns` says how far around the border it is, from 0 to 1.
 pub fn choose(disk: Disk, angles: [F64], turns: [F64]) -> [Int; 4] fails Refusal {
+  claim if fails { fails :three_vertex_border | :too_many_ears(_) }
+
   if disk.border.size < 4 { fail :three_vertex_border }
   ears = find_ears(disk)
   if ears.size > 4 { fail :too_many_ears(ears.size) }

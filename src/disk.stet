@@ -18,6 +18,8 @@ pub fn Disk.of(mesh: Mesh) -> Disk fails Refusal {
     is_wound_alike(mesh.faces) and is_border_of(mesh.faces, result.border)
   }
 
+  claim (fails :not_a_disk(_)) == not topology.count(mesh, Edges.of(mesh.faces)).is_disk()
+  claim if fails :not_a_disk(counts) { counts == topology.count(mesh, Edges.of(mesh.faces)) }
   claim if fails :mixed_winding(one, other) { disagree(mesh.faces, one, other) }
 
   edges = Edges.of(mesh.faces)

@@ -1,6 +1,8 @@
 // The last check of a flat map. It uses exact arithmetic on the very floats that the caller gets.
 import vectors { Vec2, vec2 }
+import ./border as borders { after }
 import ./mesh { Face, at_corners }
+import ./outline { Outline }
 
 // Flat coordinates are whole numbers of steps, which both a float and an integer hold exactly.
 const steps_per_unit = 1 << 52
@@ -10,6 +12,9 @@ type Steps = Int where 0 <= it <= steps_per_unit
 pub data GridPoint { x: Steps, y: Steps }
 
 const center = GridPoint { x: steps_per_unit / 2, y: steps_per_unit / 2 }
+
+// Few grid points are exactly on the circle, so the border may miss it by this many steps.
+const circle_slack = 4
 
 // Rounds a point to the grid.
 pub fn snap(point: Vec2<F64>) -> Vec2<F64> {
@@ -52,9 +57,11 @@ pub fn Layout.new(
   take points: List<Vec2<F64>?>,
   take faces: List<Face>,
   take border: List<Int>,
+  outline: Outline,
 ) -> Layout {
-  require is_in_order(points, border)
+  require is_in_order(points, border), is_on_outline(points, border, outline)
 
+  claim if succeeds { follows_outline(result.points, result.border, outline) }
   claim succeeds == every face in old faces { is_upright(old points, face) }
   claim if succeeds {
     identical(result.points, old points)
@@ -109,6 +116,33 @@ fn is_in_order(points: [Vec2<F64>?], border: [Int]) -> Bool {
   laps == 1
 }
 
+fn is_on_outline(points: [Vec2<F64>?], border: [Int], outline: Outline) -> Bool {
+  claim result == follows_outline(points, border, outline)
+
+  for i, vertex in border {
+    invariant every k in 0..i { edge_follows(points, border[k], after(border, k), outline) }
+
+    prove border[(i + 1) % border.size] == after(border, i)
+    a = grid_point(points, vertex) else return false
+    b = grid_point(points, border[(i + 1) % border.size]) else return false
+    is_on = match outline {
+      :circle => is_on_circle(a)
+      :square =>
+        (a.x == b.x and a.x % steps_per_unit == 0) or (a.y == b.y and a.y % steps_per_unit == 0)
+    }
+
+    if not is_on { return false }
+  }
+
+  true
+}
+
+fn is_on_circle(point: GridPoint) -> Bool {
+  (x, y) = (point.x - center.x, point.y - center.y)
+  (inner, outer) = (center.x - circle_slack, center.x + circle_slack)
+  i128(inner) * inner <= i128(x) * x + i128(y) * y <= i128(outer) * outer
+}
+
 // Compares two points' angles about the center, from 0 up to a whole turn.
 fn has_smaller_angle(a: GridPoint, b: GridPoint) -> Bool {
   if a == center or b == center { return false }
@@ -118,6 +152,13 @@ fn has_smaller_angle(a: GridPoint, b: GridPoint) -> Bool {
 }
 
 fn grid_point(points: [Vec2<F64>?], vertex: Int) -> GridPoint? {
+  // What's checked is what the caller gets, with nothing rounded, swapped or moved.
+  claim if result is some(steps) {
+    points.get(vertex) is some(some(point))
+      and F64(steps.x) == point.x * F64(1 << 52)
+      and F64(steps.y) == point.y * F64(1 << 52)
+  }
+
   GridPoint.of(try try points.get(vertex))
 }
 
@@ -150,4 +191,22 @@ spec fn advances(points: [Vec2<F64>?], border: [Int], i: Int) -> Bool {
 
 spec fn half_turns(point: GridPoint) -> Int {
   if point.y > center.y or (point.y == center.y and point.x > center.x) { 0 } else { 1 }
+}
+
+// On the circle, each vertex is within 2^-50 of it. On the square, each edge lies exactly along a
+// side, so a border that goes around has a vertex on each corner.
+pub spec fn follows_outline(points: [Vec2<F64>?], border: [Int], outline: Outline) -> Bool {
+  every i in 0..border.size { edge_follows(points, border[i], after(border, i), outline) }
+}
+
+spec fn edge_follows(points: [Vec2<F64>?], from: Int, to: Int, outline: Outline) -> Bool {
+  a = grid_point(points, from) else return false
+  b = grid_point(points, to) else return false
+  (whole, half) = (1 << 52, 1 << 51)
+  match outline {
+    :circle => (half - 4) * (half - 4)
+      <= (a.x - half) * (a.x - half) + (a.y - half) * (a.y - half)
+      <= (half + 4) * (half + 4)
+    :square => a.x == b.x == 0 or a.x == b.x == whole or a.y == b.y == 0 or a.y == b.y == whole
+  }
 }

@@ -23,6 +23,7 @@ pub fn place_border(
   outline: Outline,
 ) -> List<(Int, Vec2<F64>)> fails Refusal {
   claim if succeeds { is_rotation(result.map(placed => placed.0), disk.border) }
+  claim if fails { fails :three_vertex_border | :too_many_ears(_) }
 
   border = disk.border
   lengths = edge_lengths(border, positions)
