@@ -13,6 +13,7 @@ import ./src/locator { Locator }
 import ./src/measures { face_area }
 import ./src/mesh as meshes
 import ./src/outline as outlines
+import ./src/pieces { piece_count }
 import ./src/refusal
 import ./src/splitting
 import ./src/stretch { Distortion }
@@ -50,6 +51,7 @@ pub type Distance = F64 where it >= 0.0
 
 // Counts the pieces, borders and handles of any mesh. A vertex that no face uses isn't counted.
 pub fn topology(mesh: Mesh) -> Topology {
+  claim result.pieces == piece_count(mesh.faces)
   claim any edges: List<(Int, Int)> {
     are_branching_edges(mesh.faces, edges) and result.branching_edges == edges.size
   }

@@ -1,6 +1,6 @@
 // Accepts a mesh that's a disk, and traces its border.
 import ./border as borders { is_border_edge, is_border_of }
-import ./edges { Edges, Side, faces_at, is_side }
+import ./edges { Edges, Side, faces_at, faces_at_least, is_side }
 import ./mesh { Face, Mesh, has_three_vertices, runs_along }
 import ./refusal { Refusal }
 import ./topology

@@ -2,6 +2,7 @@
 import graph { UnionFind }
 import ./edges { Edges }
 import ./mesh { Mesh }
+import ./pieces as grouping { Pieces, piece_count }
 
 // A mesh with branching edges or pinched vertices isn't a surface, so its other counts are those of
 // the surface that's left when it's cut apart at those places.
@@ -44,13 +45,15 @@ pub Topology is Shown {
 data Piece { euler: Int = 0, borders: Int = 0 }
 
 pub fn count(mesh: Mesh, edges: Edges) -> Topology {
+  proved require edges.describes(mesh.faces)
+
+  claim result.pieces == piece_count(mesh.faces)
   claim result.branching_edges == edges.branching.size
 
   // A fan is a set of corners that are joined around a vertex. Face f has two skins, 2f in front
   // and 2f + 1 behind, which only meet if its piece is one-sided.
-  var faces = UnionFind.new(), fans = UnionFind.new(), skins = UnionFind.new()
+  var fans = UnionFind.new(), skins = UnionFind.new()
   for (one, other) in edges.inner {
-    _ = faces.union(one.face(), other.face())
     for vertex in [one.from, one.to] {
       _ = fans.union(one.corner_at(vertex), other.corner_at(vertex))
     }
@@ -60,7 +63,8 @@ pub fn count(mesh: Mesh, edges: Edges) -> Topology {
     _ = skins.union(2 * one.face() + 1, 2 * other.face() + 1 - turned_over)
   }
 
-  piece_of = faces.labels(mesh.faces.size)
+  grouped = Pieces.of(mesh.faces, edges)
+  piece_of = grouped.firsts
   var pieces = Map<Int, Piece>(), fans_at = List.filled(mesh.vertices.size, 0)
   for index, face in mesh.faces {
     edit piece = pieces.get_or_insert(piece_of[index], Piece {})
@@ -85,7 +89,7 @@ pub fn count(mesh: Mesh, edges: Edges) -> Topology {
   }
 
   var topology = Topology {
-    pieces: pieces.size,
+    pieces: grouped.count,
     borders: 0,
     handles: 0,
     branching_edges: edges.branching.size,

@@ -97,19 +97,3 @@ proof fn side_is_open(faces: [Face], edges: Edges, side: Side) {
     prove runs_along(faces[twin.index / 3], side.to, side.from)
   }
 }
-
-// An edge's count includes each of these three that's a different face of it.
-proof fn faces_at_least(faces: [Face], a: Int, b: Int, i: Int, j: Int, k: Int) {
-  decreases faces.size
-
-  claim faces_at(faces, a, b)
-    >= Int(has_edge(faces, i, a, b))
-      + Int(j != i and has_edge(faces, j, a, b))
-      + Int(k != i and k != j and has_edge(faces, k, a, b))
-
-  if faces.size > 0 { faces_at_least(faces[..faces.size - 1], a, b, i, j, k) }
-}
-
-spec fn has_edge(faces: [Face], face: Int, a: Int, b: Int) -> Bool {
-  0 <= face < faces.size and faces[face].has(a) and faces[face].has(b)
-}

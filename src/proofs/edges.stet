@@ -128,3 +128,19 @@ spec fn is_edge(faces: [Face], run: [Side]) -> Bool {
         and faces_at(faces, side.from, side.to) == run.size
     }
 }
+
+// An edge's count includes each of these three that's a different face of it.
+pub proof fn faces_at_least(faces: [Face], a: Int, b: Int, i: Int, j: Int, k: Int) {
+  decreases faces.size
+
+  claim faces_at(faces, a, b)
+    >= Int(has_edge(faces, i, a, b))
+      + Int(j != i and has_edge(faces, j, a, b))
+      + Int(k != i and k != j and has_edge(faces, k, a, b))
+
+  if faces.size > 0 { faces_at_least(faces[..faces.size - 1], a, b, i, j, k) }
+}
+
+pub spec fn has_edge(faces: [Face], face: Int, a: Int, b: Int) -> Bool {
+  0 <= face < faces.size and faces[face].has(a) and faces[face].has(b)
+}
