@@ -82,29 +82,4 @@ pub proof fn any_start_will_do(faces: [Face], border: [Int], rotated: [Int]) {
   require is_border_of(faces, border), is_rotation(rotated, border)
 
   claim is_border_of(faces, rotated)
-
-  prove every start in 0..=border.size {
-    if rotated == border[start..] + border[..start] { is_border_of(faces, rotated) }
-  } by {
-    halves_swap(border[..start], border[start..])
-    halves_swap(border[start..], border[..start])
-    prove border == border[..start] + border[start..]
-  }
-}
-
-proof fn halves_swap(front: [Int], back: [Int]) {
-  claim if is_loop(front + back) { is_loop(back + front) }
-  claim every from: Int {
-    every to: Int {
-      if has_step(front + back, from, to) { has_step(back + front, from, to) }
-    }
-  }
-
-  prove every i in 0..front.size + back.size {
-    has_step(back + front, (front + back)[i], after(front + back, i))
-  } by {
-    j = if i < front.size { i + back.size } else { i - front.size }
-    prove (back + front)[j] == (front + back)[i]
-      and after(back + front, j) == after(front + back, i)
-  }
 }

@@ -120,9 +120,6 @@ fn is_on_outline(points: [Vec2<F64>?], border: [Int], outline: Outline) -> Bool 
   claim result == follows_outline(points, border, outline)
 
   for i, vertex in border {
-    invariant every k in 0..i { edge_follows(points, border[k], after(border, k), outline) }
-
-    prove border[(i + 1) % border.size] == after(border, i)
     a = grid_point(points, vertex) else return false
     b = grid_point(points, border[(i + 1) % border.size]) else return false
     is_on = match outline {

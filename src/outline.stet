@@ -51,9 +51,7 @@ fn around_square(border: [Int], lengths: [F64], corner_places: [Int; 4]) -> List
   }
 
   order = border[corner_places[0]..] + border[..corner_places[0]]
-  placed = List.filled_by(order.size, place => (order[place], points[place]))
-  prove placed.map(each => each.0) == order
-  placed
+  List.filled_by(order.size, place => (order[place], points[place]))
 }
 
 // The angle that the surface makes at each border vertex, which is the sum of its faces' angles.

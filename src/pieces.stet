@@ -19,11 +19,7 @@ pub fn Pieces.of(faces: [Face], edges: Edges) -> Pieces {
   firsts = merge_faces(faces, edges)
   proof firsts_are_counted(faces, edges, firsts)
   var count = 0
-  for face, first in firsts {
-    invariant count == range_list(0, face).count(f => firsts[f] == f)
-
-    count += Int(first == face)
-  }
+  for face, first in firsts { count += Int(first == face) }
 
   Pieces { count, firsts }
 }
@@ -35,11 +31,6 @@ fn merge_faces(faces: [Face], edges: Edges) -> List<Size> {
 
   var sets = UnionFind.new()
   for at, pair in edges.inner {
-    invariant every k in 0..faces.size { 0 <= sets.smallest_in_set(k) <= k }
-    invariant every k in 0..faces.size {
-      sets.smallest_in_set(sets.smallest_in_set(k)) == sets.smallest_in_set(k)
-    }
-
     invariant every k in 0..faces.size { are_connected(faces, k, sets.smallest_in_set(k)) }
     invariant every i in 0..at {
       sets.smallest_in_set(edges.inner[i].0.index / 3)

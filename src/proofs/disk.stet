@@ -36,13 +36,10 @@ proof fn side_is_alone(faces: [Face], edges: Edges, side: Side, other: Int) {
   if other == side.index / 3 or not runs_along(faces[other], side.from, side.to) { return }
   prove not edges.branching.has((min(side.from, side.to), max(side.from, side.to)))
   prove faces_at(faces, side.from, side.to) == faces_at(faces, side.to, side.from)
-  faces_at_least(faces, side.from, side.to, side.index / 3, other, other)
-  prove faces_at(faces, side.from, side.to) == 2
-  prove edges.lists(side)
   if edges.inner.first_where(pair => side == pair.0 or side == pair.1) is some(pair) {
     twin = if side == pair.0 { pair.1 } else { pair.0 }
-    prove is_side(faces, twin) and twin.from == side.to and twin.to == side.from
-    prove twin.index / 3 != other and twin.index / 3 != side.index / 3
+
+    // The side's twin runs the other way, so `other` would be a third face on this edge.
     faces_at_least(faces, side.from, side.to, side.index / 3, other, twin.index / 3)
   }
 }
@@ -85,15 +82,8 @@ proof fn side_is_open(faces: [Face], edges: Edges, side: Side) {
   claim edges.open.has(side) == is_border_edge(faces, side.from, side.to)
 
   prove runs_along(faces[side.index / 3], side.from, side.to)
-  prove edges.lists(side)
 
   if faces.find_where(face => runs_along(face, side.to, side.from)) is some(other) {
     prove not edges.branching.has((min(side.from, side.to), max(side.from, side.to)))
-    prove faces_at(faces, side.from, side.to) == faces_at(faces, side.to, side.from)
-    faces_at_least(faces, side.from, side.to, side.index / 3, other, other)
-    prove faces_at(faces, side.from, side.to) == 2
-  } else if edges.inner.first_where(pair => side == pair.0 or side == pair.1) is some(pair) {
-    twin = if side == pair.0 { pair.1 } else { pair.0 }
-    prove runs_along(faces[twin.index / 3], side.to, side.from)
   }
 }

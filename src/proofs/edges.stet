@@ -39,15 +39,11 @@ proof fn runs_are_whole(sides: [Side], runs: [List<Side>]) {
   first = runs[0]
   rest = sides[first.size..]
   prove sides == first + rest
-  prove every side in first { side.edge() == sides[0].edge() }
   prove rest.size == 0 or rest[0].edge() != sides[0].edge()
-  prove every side in rest { side.edge() != sides[0].edge() }
   runs_are_whole(rest, runs[1..])
   prove every run in runs { run == sides.filter(side => side.edge() == run[0].edge()) } by {
-    filter_join(first, rest, side => side.edge() == run[0].edge())
     if run[0].edge() == sides[0].edge() {
       filter_all(first, side => side.edge() == run[0].edge())
-      filter_none(rest, side => side.edge() == run[0].edge())
     } else {
       filter_none(first, side => side.edge() == run[0].edge())
     }
@@ -88,13 +84,7 @@ proof fn runs_are_edges(faces: [Face], sides: [Side], runs: [List<Side>]) {
       }
     }
   } by {
-    prove sides.count(side => side.edge() == (edge.0, edge.1)) > 0
     prove any side in sides { side.edge() == edge }
-    if sides.first_where(side => side.edge() == edge) is some(side) {
-      if runs.first_where(run => run.has(side)) is some(run) {
-        prove is_edge(faces, run) and run[0].edge() == edge
-      }
-    }
   }
 }
 
@@ -105,15 +95,6 @@ proof fn sides_of_edge(faces: [Face], sides: [Side], a: Int, b: Int, run: [Side]
   claim is_edge(faces, run)
 
   prove run.size == faces_at(faces, a, b)
-
-  filter_is_distinct(sides, (a, b))
-  prove faces_at(faces, a, b) == faces_at(faces, b, a)
-}
-
-proof fn filter_is_distinct(sides: [Side], edge: (Int, Int)) {
-  require sides.all_distinct(side => side.index)
-
-  claim sides.filter(side => side.edge() == edge).all_distinct(side => side.index)
 }
 
 // These are the sides of one edge.

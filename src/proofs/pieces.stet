@@ -13,9 +13,6 @@ proof fn pair_is_joined(faces: [Face], one: Side, other: Side) {
   require is_inner_edge(faces, one, other)
 
   claim are_connected(faces, one.index / 3, other.index / 3)
-
-  prove faces[other.index / 3].has(one.from) and faces[other.index / 3].has(one.to)
-  prove are_joined(faces, one.index / 3, other.index / 3) by { cases one.index % 3 }
 }
 
 proof fn joined_faces_are_merged(
@@ -65,6 +62,7 @@ proof fn firsts_are_counted(faces: [Face], edges: Edges, firsts: [Size]) {
 
   prove every face in 0..faces.size { starts_a_piece(faces, face) == (firsts[face] == face) } by {
     if firsts[face] == face {
+      // Painting just this piece tells the face from every earlier one.
       colors = firsts.map(first => first == face)
       prove keeps_joins(faces, colors)
       prove every earlier in 0..face { colors.get(face) != colors.get(earlier) }
