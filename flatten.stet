@@ -79,7 +79,7 @@ pub fn onto(mesh: Mesh, outline: Outline) -> FlatMap fails Refusal {
   claim if succeeds { goes_once_around(result.points(), result.border()) }
   claim (fails :not_a_disk(_)) == not topology(mesh).is_disk()
   claim if fails :not_a_disk(counts) { counts == topology(mesh) }
-  claim if succeeds { is_wound_alike(mesh.faces) }
+  claim if succeeds { piece_count(mesh.faces) == 1 and is_wound_alike(mesh.faces) }
   claim if fails :mixed_winding(one, other) { disagree(mesh.faces, one, other) }
 
   disk = Disk.of(mesh)
