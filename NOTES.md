@@ -12,7 +12,7 @@
 2. My border goes once around the target, on its outline, in the order that it has on the mesh.
 3. A mesh that isn't a disk is refused, and the counts of its pieces, borders and handles are exact.
 4. Each inner vertex is a positive weighted average of its neighbors.
-5. A position that I convert to the other side and back comes home, but for rounding, which the stretch magnifies. Call 2e-15 of the patch's largest coordinate its *rounding*.
+5. A position that I convert to the other side and back comes home, but for rounding, which the stretch magnifies. A patch's *rounding* is 2e-15 of its largest coordinate, or a step between floats if that's more.
    - A spot's flat point and position are always found again, even with `within: 0.0`. They're where its face and weights say, to within 1e-15 and the rounding.
    - A position comes home to within the rounding plus 1e-15 × `scale()` × `most`, for the most stretched face that's within 1e-15 of its flat point.
    - A flat point comes home to within 1e-15 plus the rounding ÷ (`scale()` × `least`), for the least stretched face on the way. Where the surface touches itself or a face has no area, it may come to another spot with the same position.
@@ -23,7 +23,7 @@
 - The square has a border vertex on each corner, and each side is spaced by length on its own. Corners go first to ears, and then favor sharp vertices and equal sides. A rectangle keeps its own corners.
 - A one-sided piece is counted as one or two twists, with as many handles as are left.
 - Faces are only joined by the indexes that they share. Vertices at the same position aren't merged, and a surface may pass through itself.
-- A face with no area on the surface is accepted, and gets some in the map. Its least stretch is 0. To allow that, no border edge gets much less than a millionth of the border's length, and no neighbor has less than a millionth of the largest weight at its vertex.
-- Flat coordinates are multiples of 2^-52.
+- A face with no area on the surface is accepted, and gets some in the map. Its least stretch is 0. To allow that, no border edge gets much less than a millionth of the border's length, the weights take each angle to be at least 1e-5 radians from 0 and from a half turn, and no neighbor has less than a millionth of the largest weight at its vertex.
+- Flat coordinates are multiples of 2^-52, so a border vertex may miss the circle by up to 2^-50.
 - Where several spots share a position, `to_flat` returns one of them.
 - Lookups allow about 1e-12 of the patch's or the map's size beyond `within`, for rounding. `to_flat` also allows one step between floats in each coordinate that varies over the patch, which is about 1e-9 at 5,000,000. They return none for a point that isn't finite, or that's more patch widths away than a float can count. A `within` that's negative or NaN is the caller's mistake, and panics.
