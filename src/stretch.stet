@@ -30,8 +30,13 @@ pub fn measure(layout: Layout, positions: [Vec3<F64>]) -> Distortion {
 
 // The radii are the singular values of the derivative of the map from flat to surface.
 fn stretch_of(layout: Layout, positions: [Vec3<F64>], face: Int, scale: F64) -> Stretch {
-  [a, b, c] = layout.faces[face]
-  [flat_a, flat_b, flat_c] = layout.triangle(face)
+  (vertices, flats) = (layout.faces[face], layout.triangle(face))
+
+  // This measures from the widest corner. From a needle's tip, the two edges would nearly cancel.
+  opposite = [flats[2] - flats[1], flats[0] - flats[2], flats[1] - flats[0]]
+  k = opposite.find_max_by(edge => edge.length_squared()) else panic("a face has edges")
+  (a, b, c) = (vertices[k], vertices[(k + 1) % 3], vertices[(k + 2) % 3])
+  (flat_a, flat_b, flat_c) = (flats[k], flats[(k + 1) % 3], flats[(k + 2) % 3])
   (u, v) = (positions[b] - positions[a], positions[c] - positions[a])
   (flat_u, flat_v) = (flat_b - flat_a, flat_c - flat_a)
   flat_area = layout.area(face)

@@ -43,8 +43,28 @@ test "so are those of a dome, and of a sock" {
   expect_true_stretches(mesh, flatten.onto(mesh, each(Outline.all)))
 }
 
-test "so are those of a patch whose vertices pile up" (picks: [u8; 25], outline: Outline) {
-  mesh = piled_up(picks)
+// Whole coordinates would hide any rounding in a product, so the unit varies.
+type Tenths = Int where 1 <= it <= 40
+
+test "so are those of a patch whose vertices pile up" (
+  picks: [u8; 25],
+  unit: Tenths,
+  outline: Outline,
+) {
+  expect_true_stretches_of_pile(picks, unit, outline)
+}
+
+test "so is that of a flat needle whose short edge has no length on the surface" {
+  expect_true_stretches_of_pile(
+    [4, 4, 4, 2, 9, 4, 2, 2, 4, 7, 9, 4, 11, 4, 7, 11, 3, 2, 3, 3, 0, 0, 0, 0, 12],
+    each(1..=40),
+    :square,
+  )
+}
+
+fn expect_true_stretches_of_pile(picks: [u8; 25], unit: Tenths, outline: Outline) {
+  pile = piled_up(picks)
+  mesh = mesh_of(pile.vertices.map(vertex => vertex.scale(F64(unit) / 10.0)), pile.faces)
   map = flatten.onto(mesh, outline) catch :no_area { return }
   expect_true_stretches(mesh, map)
 }
@@ -57,8 +77,16 @@ fn expect_true_stretches(mesh: Mesh, map: FlatMap) {
     twice_area = math.exact_dot([q.x - p.x, p.y - q.y], [r.y - p.y, r.x - p.x])
     ratios = List.filled_by(180, degrees => {
       step = vec2((pi * F64(degrees) / 180.0).cos(), (pi * F64(degrees) / 180.0).sin())
-      moved = u.scale(step.cross(r - p) / twice_area) + v.scale((q - p).cross(step) / twice_area)
-      moved.length() / map.scale()
+
+      // This is u × step.cross(r - p) + v × (q - p).cross(step), whose terms cancel in a sliver.
+      [x, y, z] = [(u.x, v.x), (u.y, v.y), (u.z, v.z)].map(
+        ((of_u, of_v)) => math.exact_dot(
+          [of_u * step.x, -of_u * step.y, of_v * step.y, -of_v * step.x],
+          [r.y - p.y, r.x - p.x, q.x - p.x, q.y - p.y],
+        )
+      ) else panic("there are three axes")
+
+      vec3(x, y, z).length() / (twice_area * map.scale())
     })
 
     // No direction is more than half a degree from one that's tried.
