@@ -18,11 +18,15 @@ const hub_links = 50
 
 // Fills in each point that's none and has a link. Each has to be connected to a given point.
 pub fn solve(links: [Link], edit points: [Vec2<F64>?]) {
+  for group in reverse eliminate_all(links, points) { group.place(edit points) }
+}
+
+fn eliminate_all(links: [Link], points: [Vec2<F64>?]) -> List<Solved> {
   var system = System.new(links, points), solved = List<Solved>()
   while system.queue.pop() is some(vertex) { solved.push(system.eliminate(vertex)) }
   system.release_hubs()
   while system.queue.pop() is some(vertex) { solved.push(system.eliminate(vertex)) }
-  for group in reverse solved { group.place(edit points) }
+  solved
 }
 
 // Weights among a few vertices, with a row for each. A vertex's average is the sum of its rows in

@@ -58,3 +58,41 @@ test "each free vertex of any connected graph lands on its average" (
     expect (sum.scale(1.0 / total) - point).length() < 1e-14
   }
 }
+
+// A grid of seams with a button in each cell, which is linked to every stitch around it. Vertex 0
+// is a corner.
+fn quilt(columns: Size, rows: Size, stitches: Size) -> List<Link> {
+  var edges = Set<((Int, Int), (Int, Int))>()
+  for cell in 0..columns * rows {
+    (x, y) = (cell % columns * stitches, cell / columns * stitches)
+    (right, top) = (x + stitches, y + stitches)
+    for i in 0..stitches {
+      for level in [y, top] { edges.add(((x + i, level), (x + i + 1, level))) }
+      for side in [x, right] { edges.add(((side, y + i), (side, y + i + 1))) }
+      for stitch in [(x + i, y), (right, y + i), (right - i, top), (x, top - i)] {
+        edges.add((stitch, (-1, cell)))
+      }
+    }
+  }
+
+  var numbers = Map<(Int, Int), Int>(), links = List<Link>()
+  for (from, to) in edges {
+    a = numbers.get_or_insert(from, numbers.size)
+    b = numbers.get_or_insert(to, numbers.size)
+    links.push(Link { a, b, b_in_a: 1.0, a_in_b: 1.0 })
+  }
+
+  links
+}
+
+// A graph that can be drawn flat needs about n^1.5 multiplications for its n links.
+fn expect_little_work(links: [Link]) {
+  var points: List<Vec2<F64>?> = List.filled(links.size, none)
+  points[0] = vec2(0.0, 0.0)
+  work = eliminate_all(links, points).sum(group => group.rows.size * group.front.size)
+  expect work <= 5 * links.size * links.size.isqrt()
+}
+
+test "a quilt of 900 buttons with 52 links each takes little work" {
+  expect_little_work(quilt(30, 30, 13))
+}
