@@ -96,3 +96,9 @@ fn expect_little_work(links: [Link]) {
 test "a quilt of 900 buttons with 52 links each takes little work" {
   expect_little_work(quilt(30, 30, 13))
 }
+
+type Few = Int where 1 <= it <= 24
+
+test "so does any quilt, whatever its buttons' links" (columns: Few, rows: Few, stitches: Few) {
+  expect_little_work(quilt(columns, rows, stitches))
+}
