@@ -14,7 +14,8 @@ pub data Link { a: Int, b: Int, b_in_a: Weight, a_in_b: Weight }
 
 // A vertex with more links than this is a hub, like the tip of a cone. Keeping its list of blocks
 // up to date would take quadratic time, so it has none until all the others have been eliminated.
-const hub_links = 50
+// The hubs then share one dense block, so the limit grows with the graph, to keep them few.
+fn hub_links(all_links: Size) -> Size { max(50, all_links.isqrt()) }
 
 // Fills in each point that's none and has a link. Each has to be connected to a given point.
 pub fn solve(links: [Link], edit points: [Vec2<F64>?]) {
@@ -53,10 +54,11 @@ fn System.new(links: [Link], points: [Vec2<F64>?]) -> System {
     for end in [link.a, link.b] { link_counts[end] += Int(points[end] is none) }
   }
 
+  limit = hub_links(links.size)
   var system = System {
     blocks_of: List.filled(points.size, List<Int>()),
     anchors: List.filled(points.size, [0.0; 3]),
-    is_hub: link_counts.map(count => count > hub_links),
+    is_hub: link_counts.map(count => count > limit),
     queue: Queue { degrees: List.filled(points.size, none) },
     places: List.filled(points.size, none),
   }
@@ -74,7 +76,7 @@ fn System.new(links: [Link], points: [Vec2<F64>?]) -> System {
   }
 
   for vertex, count in link_counts {
-    if 0 < count <= hub_links { system.queue.set(vertex, system.blocks_of[vertex].size) }
+    if 0 < count <= limit { system.queue.set(vertex, system.blocks_of[vertex].size) }
   }
 
   system

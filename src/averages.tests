@@ -23,7 +23,7 @@ test "each free vertex of any connected graph lands on its average" (
   for vertex in 1..count { ends.push((vertex, rng.below(vertex))) }
   for _ in 0..extra { ends.push((rng.below(count), rng.below(count))) }
   for hub in 0..min(Int(hubs) % 4, count) {
-    for _ in 0..=hub_links { ends.push((count - 1 - hub, rng.below(count))) }
+    for _ in 0..=hub_links(ends.size) { ends.push((count - 1 - hub, rng.below(count))) }
   }
 
   links = ends.filter(((a, b)) => a != b).map(((a, b)) => Link {

@@ -38,6 +38,24 @@ fn cone(spokes: Size) -> Mesh {
   Mesh.new(vertices, faces)
 }
 
+// A grid of pyramids, each a fan of 64 faces.
+fn studs(columns: Size) -> Mesh {
+  var numbers = Map<(Int, Int, Int), Int>(), faces = List<Face>()
+  for cell in 0..columns * columns {
+    (x, y) = (cell % columns * 16, cell / columns * 16)
+    tip = numbers.get_or_insert((x + 8, y + 8, 4), numbers.size)
+    rim = List.filled_by(64, place => {
+      i = place % 16
+      (dx, dy) = [(i, 0), (16, i), (16 - i, 16), (0, 16 - i)][place / 16]
+      numbers.get_or_insert((x + dx, y + dy, 0), numbers.size)
+    })
+
+    for place, vertex in rim { faces.push([tip, vertex, rim[(place + 1) % 64]]) }
+  }
+
+  Mesh.new(numbers.keys().map(((x, y, z)) => vec3(F64(x), F64(y), F64(z))), faces)
+}
+
 fn check(name: Str, mesh: Mesh, outline: Outline) {
   start = Clock.monotonic()
   map = flatten.onto(mesh, outline)
@@ -68,4 +86,5 @@ fn main() {
   check("hills", hills(size.isqrt(), size.isqrt()), :square)
   check("ribbon", hills(size / 5, 5), :circle)
   check("cone", cone(size / 2), :square)
+  check("studs", studs((size / 32).isqrt()), :square)
 }
