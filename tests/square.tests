@@ -105,3 +105,12 @@ fn has_usable_corners(mesh: Mesh) -> Bool {
 
   false
 }
+
+test "a rectangle with a repeated column of vertices is just scaled too" {
+  mesh = sheet(5, 4, (x, y) => vec3(5.0 * x - F64(Int(x > 0.5)), y, 0.0))
+  map = flatten.onto(mesh, :square)
+  for vertex, position in mesh.vertices {
+    // The edges with no length take up a few millionths of their sides.
+    expect (point(map, vertex) - vec2(position.x / 4.0, position.y)).length() < 1e-5
+  }
+}
