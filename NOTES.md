@@ -20,7 +20,7 @@
 
 ## Other rules
 - The circle's border starts at its rightmost point, with the border vertex that has the lowest index. The map covers the polygon of the border's points, so a point between that and the circle is off the map.
-- The square has a border vertex on each corner, and each side is spaced by length on its own. Corners go first to ears, and then favor sharp vertices and equal sides. A rectangle keeps its own corners.
+- The square has a border vertex on each corner, and each side is spaced by length on its own. Corners go first to ears, and then favor sharp vertices and equal sides. Vertices that are joined by edges of no length count as one point, with one angle. A rectangle keeps its own corners, unless it has an ear elsewhere.
 - A one-sided piece is counted as one or two twists, with as many handles as are left.
 - Faces are only joined by the indexes that they share. Vertices at the same position aren't merged, and a surface may pass through itself.
 - A face with no area on the surface is accepted, and gets some in the map. Its least stretch is 0. To allow that, no border edge gets much less than a millionth of the border's length, the weights take each angle to be at least 1e-5 radians from 0 and from a half turn, and no neighbor has less than a millionth of the largest weight at its vertex.

@@ -1,5 +1,6 @@
 // Spaces a border around the target, in proportion to the lengths of its edges.
-import math { tau }
+import graph { UnionFind }
+import math { pi, tau }
 import vectors { Vec2, Vec3, vec2 }
 import ./border as borders { is_rotation }
 import ./corners
@@ -55,15 +56,31 @@ fn around_square(border: [Int], lengths: [F64], corner_places: [Int; 4]) -> List
 }
 
 // The angle that the surface makes at each border vertex, which is the sum of its faces' angles.
+// Vertices that are joined by edges of no length are one point, and each has only a part of its
+// angle. So the border makes that point's whole turn at the first of them, and none at the others.
 fn angles_at(border: [Int], positions: [Vec3<F64>], faces: [Face]) -> List<F64> {
-  var angles = Map.of(border, vertex => (vertex, 0.0))
+  point_of = join_coincident(positions, faces)
+  var sums = List.filled(positions.size, 0.0), angles = List<F64>()
   for face in faces {
     for corner, vertex in face {
-      if edit angles.get(vertex) is some(angle) { angle += corner_angle(positions, face, corner) }
+      sums[point_of[vertex]] += corner_angle(positions, face, corner)
     }
   }
 
-  angles.values()
+  for vertex in border { angles.push(replace(edit sums[point_of[vertex]], pi)) }
+  angles
+}
+
+// For each vertex, the lowest that it's joined to by edges of no length.
+fn join_coincident(positions: [Vec3<F64>], faces: [Face]) -> List<Size> {
+  var points = UnionFind.new()
+  for [a, b, c] in faces {
+    for (from, to) in [(a, b), (b, c), (c, a)] {
+      if positions[from] == positions[to] { _ = points.union(from, to) }
+    }
+  }
+
+  points.labels(positions.size)
 }
 
 fn edge_lengths(border: [Int], positions: [Vec3<F64>]) -> List<F64> {
