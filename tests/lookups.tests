@@ -121,3 +121,8 @@ test "a face with no area on the surface can still be looked up" {
   expect map.to_surface(spot.flat) is some(home)
     and (home.position - spot.position).length() < 1e-14
 }
+
+test "one that's only ten widths away is found, even if its distance overflows" {
+  map = flatten.onto(sheet(2, 2, (x, y) => vec3(1e308 + 2e307 * x, 2e307 * y, 0.0)), :square)
+  expect map.to_flat(vec3(-1e308, 0.0, 0.0))?.flat == vec2(0.0, 0.0)
+}
