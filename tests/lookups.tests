@@ -126,3 +126,16 @@ test "one that's only ten widths away is found, even if its distance overflows" 
   map = flatten.onto(sheet(2, 2, (x, y) => vec3(1e308 + 2e307 * x, 2e307 * y, 0.0)), :square)
   expect map.to_flat(vec3(-1e308, 0.0, 0.0))?.flat == vec2(0.0, 0.0)
 }
+
+test "a lookup is the same in any units" (left: i8, x: i8, y: i8, z: i8, within: u8) {
+  // In the largest of these, an i8 reaches nearly to the end of the floats.
+  unit = 1.5.ldexp(each(-1000, -500, 500, 1016))
+  found = [1.5, unit].map(size => {
+    mesh = sheet(2, 2, (s, t) => vec3(F64(left) + 8.0 * s, 8.0 * t, 4.0 * s * t).scale(size))
+    map = flatten.onto(mesh, :square)
+    position = vec3(F64(x), F64(y), F64(z)).scale(size)
+    (map.to_flat(position)?.flat, map.to_flat(position, within: F64(within / 2) * size)?.flat)
+  })
+
+  expect found[0].0 is not none and found[1] == found[0]
+}
