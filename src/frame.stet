@@ -39,7 +39,12 @@ fn widest_gap(low: F64, high: F64) -> F64 {
 }
 
 pub fn Frame.local(self, position: Vec3<F64>) -> Vec3<F64> {
-  (position - @origin).map(x => @local_length(x))
+  // In a large frame the difference could overflow, and in a small one the scaled origin could.
+  if @exponent > 0 {
+    position.map(x => @local_length(x)) - @origin.map(x => @local_length(x))
+  } else {
+    (position - @origin).map(x => @local_length(x))
+  }
 }
 
 // For a point of the patch. Rounding mustn't carry it out of the box, where it could overflow.
