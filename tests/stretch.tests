@@ -112,6 +112,12 @@ test "a face that's a line or a point on the surface has no area, and no NaN" {
   expect line.anisotropy() == F64.infinity() and dot.anisotropy() == F64.infinity()
 }
 
+test "so does a line on a patch that's away from zero" {
+  corners = [vec3(0.1, 0.9, 0.0), vec3(0.3, 0.3, 0.0), vec3(0.7, 0.7, 0.0), vec3(1.9, 1.9, 0.0)]
+  line = flatten.onto(mesh_of(corners, [[0, 1, 3], [1, 2, 3]]), :circle).stretches()[1]
+  expect line.least == 0.0 and line.anisotropy() == F64.infinity()
+}
+
 test "a patch with no area at all is refused" {
   length = each(0.0, 1.0)
   expect flatten.onto(
