@@ -20,8 +20,12 @@ pub fn Frame.around(mesh: Mesh) -> Frame {
     for vertex in face { box = box.expand_to_point(mesh.vertices[vertex]) }
   }
 
-  // With this origin no coordinate grows, so small details near zero keep their digits.
-  origin = box.closest_point(Vec3.zero())
+  origin = vec3(
+    exact_origin(box.low.x, box.high.x),
+    exact_origin(box.low.y, box.high.y),
+    exact_origin(box.low.z, box.high.z),
+  )
+
   reach = max((box.low - origin).max_abs_component(), (box.high - origin).max_abs_component())
   exponent = reach.frexp().1
   gaps = vec3(
@@ -31,6 +35,13 @@ pub fn Frame.around(mesh: Mesh) -> Frame {
   )
 
   Frame { box, origin, exponent, rounding: gaps.map(gap => gap.ldexp(-exponent)).length() }
+}
+
+// An origin that can be subtracted from any float from `low` to `high` without rounding. The end
+// that's nearer zero can be if the other is at most twice as far. Otherwise zero is near enough.
+fn exact_origin(low: F64, high: F64) -> F64 {
+  nearest = 0.0.clamp(low, high)
+  if high - low <= nearest.abs() { nearest } else { 0.0 }
 }
 
 // The widest gap between two neighboring floats from `low` to `high`, or 0 if there's just one.
