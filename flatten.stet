@@ -78,6 +78,7 @@ pub fn onto(mesh: Mesh, outline: Outline) -> FlatMap fails Refusal {
   claim if succeeds { follows_outline(result.points(), result.border(), outline) }
   claim if succeeds { goes_once_around(result.points(), result.border()) }
   claim (fails :not_a_disk(_)) == not topology(mesh).is_disk()
+  claim (fails :not_a_disk(_)) == (topology(mesh) != Topology { pieces: 1, borders: 1, handles: 0 })
   claim if fails :not_a_disk(counts) { counts == topology(mesh) }
   claim if succeeds { piece_count(mesh.faces) == 1 and is_wound_alike(mesh.faces) }
   claim if fails :mixed_winding(one, other) { disagree(mesh.faces, one, other) }

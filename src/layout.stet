@@ -63,6 +63,10 @@ pub fn Layout.new(
 
   claim if succeeds { follows_outline(result.points, result.border, outline) }
   claim succeeds == every face in old faces { is_upright(old points, face) }
+  claim if fails Folded { face } {
+    0 <= face < (old faces).size and not is_upright(old points, (old faces)[face])
+  }
+
   claim if succeeds {
     identical(result.points, old points)
       and result.faces == old faces
