@@ -198,6 +198,14 @@ test "the allowance for that is no more than the rounding of the patch's own coo
   expect wall.to_flat(vec3(1e300, 1.0 + 1e-11, 0.5), within: 0.0) is none
 }
 
+test "where the steps between floats differ over a patch, the allowance is the widest of them" {
+  sign = each(1.0, -1.0)
+  map = flatten.onto(sheet(2, 2, (x, y) => vec3(sign * (1.0.ldexp(30) - 0.5 + x), y, 0.0)), :square)
+  (edge, step) = (sign * (1.0.ldexp(30) + 0.5), sign * 1.0.ldexp(-22))
+  expect map.to_flat(vec3(edge + step, 0.5, 0.0), within: 0.0) is not none
+  expect map.to_flat(vec3(edge + 2.0 * step, 0.5, 0.0), within: 0.0) is none
+}
+
 test "a position is found again on a patch of the smallest floats, or of the largest" {
   largest = F64.max_value()
   (low, high) = each((0.0, 1.0.ldexp(-1064)), (1.5.ldexp(971), largest), (-largest, largest))
