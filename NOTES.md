@@ -1,10 +1,11 @@
 # Notes
 
 ## Open questions
+- **Should the square flatten a patch with many long fingers, like a comb or a hand?** A finger that gets no corner lies along one side, and thins over 20 times for each width of its length, even if the patch is flat. At 5 widths it's accepted with a stretch of about 5e8, and at about 10 it's refused as `:folded`. The circle takes both. The alternative is to solve again with weights that even out the stretch, which could help the tubes below too, at the cost of angles and time.
 - **What should the square do with a patch that can't fit it?** A border of three vertices can't reach four corners, and a part that an inner edge cuts off from the rest (an ear) collapses unless it gets a corner. The spec doesn't say. Such a patch is refused with its own reason, and the mesh is never changed silently: the caller can remove the ears with `split_chords`.
 - **What are the counts of a mesh that isn't a surface?** Borders and handles have no usual meaning where three faces share an edge, or sheets touch at a vertex. The counts are those of the mesh cut apart at those places, and the places are counted too.
 - **Is a disk whose faces disagree about their front acceptable?** It's refused, since some of its faces would come out flipped.
-- **Is it acceptable to refuse a disk that's a very long, thin tube?** Averaging shrinks a closed tube about 2.7 times for each radius of its length, so past some 35 radii its end is too small for 64-bit floats. The spec only allows success without a collapse, so that's refused as `:folded`.
+- **Is it acceptable to refuse a disk that's a very long, thin tube?** Averaging shrinks a closed tube about 2.7 times for each radius of its length, so past some 35 radii (under 33 with 128 vertices around) its end is too small for 64-bit floats. The spec only allows success without a collapse, so that's refused as `:folded`.
 - **Should a tube that only just fits be refused too?** Near its end, a face is only a few steps of the flat coordinates wide. A position comes home to within 1e-11 radii on a tube that's 10 radii long, 0.005 at 30, and half a radius at 35. It's accepted, since nothing is folded and its stretches show the loss (rule 5).
 
 ## Rules that must always hold

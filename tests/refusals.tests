@@ -100,3 +100,16 @@ test "a disk is refused just when some of its faces are turned over and some are
   chance = [0.0, 0.05, 0.5, 0.95, 1.0][odds % 5]
   expect_winding_checked(disk, disk.faces.map(_ => rng.float() < chance))
 }
+
+// A flat bar with six teeth, each of which is two cells wide and `length` times as long.
+fn comb(length: Size) -> Mesh {
+  whole = sheet(22, 10 + 2 * length, (x, y) => vec3(22.0 * x, F64(10 + 2 * length) * y, 0.0))
+  mesh_of(whole.vertices, whole.faces.filter(face => face[0] / 23 < 10 or face[0] % 23 % 4 < 2))
+}
+
+test "a flat comb with long teeth is too squeezed on the square, and still fits the circle" {
+  (short, long) = (flatten.split_chords(comb(5)).mesh, flatten.split_chords(comb(12)).mesh)
+  expect_sound(short, flatten.onto(short, :square), :square)
+  expect flatten.onto(long, :square) fails :folded(_)
+  expect_sound(long, flatten.onto(long, :circle), :circle)
+}
