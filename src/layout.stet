@@ -195,7 +195,7 @@ spec fn half_turns(point: GridPoint) -> Int {
 }
 
 // On the circle, each vertex is within 2^-50 of it. On the square, each edge lies exactly along a
-// side, so a border that goes around has a vertex on each corner.
+// side, so a border that encloses some area has a vertex on each corner.
 pub spec fn follows_outline(points: [Vec2<F64>?], border: [Int], outline: Outline) -> Bool {
   every i in 0..border.size { edge_follows(points, border[i], after(border, i), outline) }
 }
