@@ -123,6 +123,10 @@ pub fn FlatMap.border(self) -> [Int] { @layout.border }
 // Each face's distortion, in the order of the mesh's faces.
 pub fn FlatMap.stretches(self) -> [Stretch] { @distortion.stretches }
 
+// One figure for the whole map, which is 1 if nothing is distorted. It's the square root of the
+// mean of (most² + least²) / 2 over the faces, weighted by their areas on the surface.
+pub fn FlatMap.overall_stretch(self) -> F64 { @distortion.overall }
+
 // The length on the surface that a flat length of 1 stands for, where the stretch is 1.
 pub fn FlatMap.scale(self) -> F64 { @frame.mesh_length(@distortion.scale) }
 

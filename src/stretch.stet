@@ -16,8 +16,9 @@ pub fn Stretch.anisotropy(self) -> F64 {
   if @least == 0.0 { F64.infinity() } else { @most / @least }
 }
 
-// `scale` is the square root of the surface's area over the map's.
-pub data Distortion { scale: F64, stretches: List<Stretch> }
+// `scale` is the square root of the surface's area over the map's. `overall` is the root mean
+// square of the stretch, over all directions and all of the surface.
+pub data Distortion { scale: F64, stretches: List<Stretch>, overall: F64 }
 
 // The surface has to have some area.
 pub fn measure(layout: Layout, positions: [Vec3<F64>]) -> Distortion {
@@ -25,7 +26,11 @@ pub fn measure(layout: Layout, positions: [Vec3<F64>]) -> Distortion {
   flat_area = math.sum(List.filled_by(layout.faces.size, face => layout.area(face)))
   scale = (surface_area / flat_area).sqrt()
   stretches = List.filled_by(layout.faces.size, face => stretch_of(layout, positions, face, scale))
-  Distortion { scale, stretches }
+  squares = math.sum_of_pairs(layout.faces, stretches, (face, stretch) => {
+    face_area(positions, face) * (stretch.most.powi(2) + stretch.least.powi(2)) / 2.0
+  })
+
+  Distortion { scale, stretches, overall: (squares / surface_area).sqrt() }
 }
 
 // The radii are the singular values of the derivative of the map from flat to surface.

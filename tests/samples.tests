@@ -96,8 +96,7 @@ pub fn crumpled_for(outline: Outline, seed: u16, steps: Size) -> Mesh {
     mesh = mesh_of(mesh.vertices + [vec3(0.5, 0.5, 0.5)], mesh.faces + [[b, a, mesh.vertices.size]])
   }
 
-  split = flatten.split_chords(mesh) catch e { panic("a sample isn't a disk: {e}") }
-  split.mesh
+  without_ears(mesh)
 }
 
 // A grid of 4 by 4 cells. With so few positions, many edges have no length and many faces have no
@@ -117,4 +116,46 @@ pub fn star(points: Size) -> Mesh {
   }
 
   mesh_of(vertices, faces)
+}
+
+// README's pyramid, which has no base.
+pub fn pyramid() -> Mesh {
+  base = [(0.0, 0.0), (2.0, 0.0), (2.0, 2.0), (0.0, 2.0)].map(((x, y)) => vec3(x, y, 0.0))
+  mesh_of(base + [vec3(1.0, 1.0, 1.0)], [[0, 1, 4], [1, 2, 4], [2, 3, 4], [3, 0, 4]])
+}
+
+// A flat patch of unit squares. `is_kept` is given a cell's lower left corner.
+pub fn cells(columns: Size, rows: Size, is_kept: fn(Int, Int) -> Bool) -> Mesh {
+  width = columns + 1
+  faces = grid_faces(columns, rows, (x, y) => y * width + x)
+  mesh_of(
+    List.filled_by(width * (rows + 1), i => vec3(F64(i % width), F64(i / width), 0.0)),
+    faces.filter(face => is_kept(face[0] % width, face[0] / width)),
+  )
+}
+
+// The unit sphere, as far as 150 degrees from its pole.
+pub fn head() -> Mesh {
+  revolved(24, 15, ring => ((10.0 * ring).to_radians().sin(), (10.0 * ring).to_radians().cos()))
+}
+
+// A tube of radius 1, with rings half a unit apart and a flat fan at one end.
+pub fn tube(length: Size, spokes: Size = 16) -> Mesh {
+  revolved(spokes, 2 * length + 1, ring => (1.0, max(ring - 1.0, 0.0) / 2.0))
+}
+
+// A back of 22 by 2 cells, with six teeth that are 2 cells wide.
+pub fn comb(tooth_length: Size) -> Mesh {
+  cells(22, 2 + tooth_length, (x, y) => y < 2 or x % 4 < 2)
+}
+
+// The cells whose centers are inside a circle.
+pub fn jagged(radius: Size) -> Mesh {
+  middle = F64(radius) - 0.5
+  cells(2 * radius, 2 * radius, (x, y) => (F64(x) - middle).hypot(F64(y) - middle) < F64(radius))
+}
+
+pub fn without_ears(mesh: Mesh) -> Mesh {
+  split = flatten.split_chords(mesh) catch e { panic("a sample isn't a disk: {e}") }
+  split.mesh
 }

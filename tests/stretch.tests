@@ -1,7 +1,10 @@
 import flatten { FlatMap, Mesh, Outline }
 import math { pi }
 import vectors { vec2, vec3 }
-import ./samples { crumpled_for, mesh_of, piled_up, revolved, sheet }
+import ./samples {
+  cells, comb, crumpled_for, head, jagged, mesh_of, piled_up, pyramid, revolved, sheet, tube,
+  without_ears,
+}
 
 test "a folded sheet of paper isn't distorted" {
   mesh = sheet(4, 4, (x, y) => vec3(5.0 * min(x, 0.5), 5.0 * y, 5.0 * max(x - 0.5, 0.0)))
@@ -70,7 +73,7 @@ fn expect_true_stretches_of_pile(picks: [u8; 25], unit: Tenths, outline: Outline
 }
 
 fn expect_true_stretches(mesh: Mesh, map: FlatMap) {
-  var flat_area = 0.0, surface_area = 0.0
+  var flat_area = 0.0, surface_area = 0.0, squares = 0.0
   for face, [a, b, c] in mesh.faces {
     [p, q, r] = map.triangle(face)
     (u, v) = (mesh.vertices[b] - mesh.vertices[a], mesh.vertices[c] - mesh.vertices[a])
@@ -99,9 +102,13 @@ fn expect_true_stretches(mesh: Mesh, map: FlatMap) {
     expect (stretch.least == 0.0) == (u.cross(v).length() == 0.0)
     flat_area += twice_area
     surface_area += u.cross(v).length()
+
+    // The mean square over evenly spread directions is that of the two extremes.
+    squares += u.cross(v).length() * math.dot(ratios, ratios) / 180.0
   }
 
   expect map.scale().is_near((surface_area / flat_area).sqrt(), 1e-9)
+  expect (map.overall_stretch() / (squares / surface_area).sqrt()).is_near(1.0, 1e-9)
 }
 
 test "a face that's a line or a point on the surface has no area, and no NaN" {
@@ -124,4 +131,23 @@ test "a patch with no area at all is refused" {
     sheet(2, 2, (x, y) => vec3(length * (x + y), 7.0, 0.0)),
     :circle,
   ) fails :no_area
+}
+
+fn overall(mesh: Mesh, outline: Outline) -> F64 { flatten.onto(mesh, outline).overall_stretch() }
+
+test "the overall stretch of a pyramid, a rectangle and a square" {
+  root = 2.0.sqrt()
+  expect overall(pyramid(), :square).is_near(((root + 1.0 / root) / 2.0).sqrt(), 1e-12)
+  expect overall(cells(16, 4, (_, _) => true), :square).is_near((17.0 / 8.0).sqrt(), 1e-12)
+  expect overall(cells(8, 8, (_, _) => true), :square).is_near(1.0, 1e-12)
+}
+
+test "the overall stretch of deep and jagged patches" {
+  expect overall(head(), :circle).to_fixed(2) == "2.69"
+  expect overall(head(), :square).to_fixed(2) == "2.65"
+  expect overall(tube(8), :circle).to_fixed(1) == "82.8"
+  expect overall(tube(8), :square).to_fixed(1) == "81.5"
+  expect overall(without_ears(comb(10)), :square) > 1e6
+  expect overall(jagged(10), :circle).to_fixed(2) == "2.45"
+  expect [head(), tube(8), jagged(10)].map(mesh => mesh.faces.size) == [696, 528, 632]
 }
