@@ -7,6 +7,7 @@ import ./src/averages
 import ./src/border as borders { is_border_of }
 import ./src/disk { Disk, disagree, is_wound_alike }
 import ./src/edges { Edges, are_branching_edges }
+import ./src/even { Patch }
 import ./src/frame { Frame }
 import ./src/layout { Layout, follows_outline, goes_once_around, is_upright, snap }
 import ./src/locator { Locator }
@@ -28,6 +29,10 @@ pub type Outline = outlines.Outline
 pub type Refusal = refusal.Refusal
 pub type Split = splitting.Split
 pub type Stretch = stretch.Stretch
+
+// A plain map is quick, and follows the surface's angles. An even map takes longer, and makes the
+// overall stretch small, which suits a patch that's deep or jagged.
+pub type Kind = plain | even
 
 // A patch that has been laid flat, with no face flipped or collapsed.
 pub type FlatMap {
@@ -60,8 +65,8 @@ pub fn topology(mesh: Mesh) -> Topology {
 }
 
 // Spaces the mesh's border around the outline, and puts each inner vertex at a positive weighted
-// average of its neighbors.
-pub fn onto(mesh: Mesh, outline: Outline) -> FlatMap fails Refusal {
+// average of its neighbors. An even map never has more overall stretch than the plain one.
+pub fn onto(mesh: Mesh, outline: Outline, kind: Kind = :plain) -> FlatMap fails Refusal {
   claim if succeeds {
     every face in mesh.faces { is_upright(result.points(), face) }
   }
@@ -96,9 +101,12 @@ pub fn onto(mesh: Mesh, outline: Outline) -> FlatMap fails Refusal {
   snapped = points.map(point => point.map(p => snap(p)))
   order = border.map(placed => placed.0)
   proof borders.any_start_will_do(mesh.faces, disk.border, order)
-  layout = Layout.new(snapped, mesh.faces, order, outline) catch folded {
-    fail :folded(folded.face)
+  chosen = match kind {
+    :plain => snapped
+    :even => Patch { positions, faces: mesh.faces, border: order, outline }.even_out(snapped)
   }
+
+  layout = Layout.new(chosen, mesh.faces, order, outline) catch folded { fail :folded(folded.face) }
 
   distortion = stretch.measure(layout, positions)
 

@@ -7,7 +7,7 @@ pub fn point(map: FlatMap, vertex: Int) -> Vec2<F64> {
   map.points()[vertex] else panic("vertex {vertex} has no flat point")
 }
 
-pub fn expect_sound(mesh: Mesh, map: FlatMap, outline: Outline) {
+fn expect_unfolded(mesh: Mesh, map: FlatMap, outline: Outline) {
   var sides = Set<(Int, Int)>()
   for [a, b, c] in mesh.faces {
     sides.extend([(a, b), (b, c), (c, a)])
@@ -31,9 +31,34 @@ pub fn expect_sound(mesh: Mesh, map: FlatMap, outline: Outline) {
   }
 
   expect turns.is_near(1.0, 1e-9)
+}
+
+pub fn expect_sound_even(mesh: Mesh, map: FlatMap, outline: Outline) {
+  expect_unfolded(mesh, map, outline)
+  var rings = List.filled(mesh.vertices.size, List<Vec2<F64>>())
+  for [a, b, c] in mesh.faces {
+    for (from, to) in [(a, b), (b, c), (c, a)] {
+      rings[from].push(point(map, to) - point(map, from))
+    }
+  }
+
+  // Some positive weights balance a vertex just if it has neighbors on both sides of each one's
+  // line.
+  for vertex in map.border() { rings[vertex].clear() }
+  for offsets in rings {
+    for line in offsets {
+      sides = offsets.map(offset => math.exact_dot([line.x, -line.y], [offset.y, offset.x]))
+      expect sides.any(side => side > 0.0) and sides.any(side => side < 0.0)
+    }
+  }
+}
+
+// For a plain map.
+pub fn expect_sound(mesh: Mesh, map: FlatMap, outline: Outline) {
+  expect_unfolded(mesh, map, outline)
   expect_spaced_by_length(mesh, map, outline)
   for vertex, position in mesh.vertices {
-    if map.points()[vertex] is none or border.has(vertex) { continue }
+    if map.points()[vertex] is none or map.border().has(vertex) { continue }
     ring = mesh.faces.filter_map(face => {
       corner = try face.find(vertex)
       (face[(corner + 1) % 3], face[(corner + 2) % 3])

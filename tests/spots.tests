@@ -1,5 +1,5 @@
 // Checks lookups on patches of many shapes, sizes and places.
-import flatten { FlatMap, Mesh, Outline, Spot }
+import flatten { FlatMap, Kind, Mesh, Outline, Spot }
 import random
 import vectors { Vec2, Vec3, vec2, vec3 }
 import extra/space/shapes
@@ -70,7 +70,7 @@ fn expect_agreement(mesh: Mesh, map: FlatMap, spot: Spot) {
 
 test "a point in any face finds a spot whose face, weights and addresses agree" (patch: Patch) {
   mesh = patch.mesh()
-  map = flatten.onto(mesh, patch.outline)
+  map = flatten.onto(mesh, patch.outline, each(Kind.all))
   var rng = random.new(patch.seed)
   for face in 0..mesh.faces.size {
     weights = some_weights(edit rng)
@@ -105,7 +105,7 @@ fn distance_to_edge(flat: Vec2<F64>, from: Vec2<F64>, to: Vec2<F64>) -> F64 {
 
 test "so does any flat point, just if it's within the margin" (patch: Patch, x: i8, y: i8) {
   mesh = patch.mesh()
-  map = flatten.onto(mesh, patch.outline)
+  map = flatten.onto(mesh, patch.outline, each(Kind.all))
   flat = vec2(0.5 + F64(x) / 100.0, 0.5 + F64(y) / 100.0)
   distance = distance_to_map(map, flat)
   spot = map.to_surface(flat, within: distance) else panic("the point is within the margin")
@@ -118,7 +118,7 @@ test "so does any flat point, just if it's within the margin" (patch: Patch, x: 
 
 test "so does a position that's off the surface" (patch: Patch, x: i8, y: i8, z: i8) {
   mesh = patch.mesh()
-  map = flatten.onto(mesh, patch.outline)
+  map = flatten.onto(mesh, patch.outline, each(Kind.all))
   position = mesh.vertices[0] + vec3(F64(x), F64(y), F64(z)).scale(0.02 * patch.place.unit)
   spot = map.to_flat(position) else panic("there's no limit")
   expect_agreement(mesh, map, spot)
@@ -153,7 +153,7 @@ fn expect_flat_comes_home(mesh: Mesh, map: FlatMap, flat: Vec2<F64>) {
 
 test "a flat point comes home, with no margin, wherever the patch is" (patch: Patch) {
   mesh = patch.mesh()
-  map = flatten.onto(mesh, patch.outline)
+  map = flatten.onto(mesh, patch.outline, each(Kind.all))
   var rng = random.new(patch.seed)
   for face in 0..mesh.faces.size {
     expect_flat_comes_home(mesh, map, flat_at(map, face, some_weights(edit rng)))
@@ -162,7 +162,7 @@ test "a flat point comes home, with no margin, wherever the patch is" (patch: Pa
 
 test "on a hill, which never touches itself, it does so whichever face it comes to" (patch: Patch) {
   mesh = Patch { ..patch, shape: :hill }.mesh()
-  map = flatten.onto(mesh, patch.outline)
+  map = flatten.onto(mesh, patch.outline, each(Kind.all))
   least = map.stretches().map(stretch => stretch.least).min() else panic("there are faces")
   var rng = random.new(patch.seed)
   for face in 0..mesh.faces.size {
@@ -251,7 +251,7 @@ fn worst_return(mesh: Mesh, map: FlatMap, seed: u16) -> F64 {
 
 test "a position comes home but for rounding, which the stretch magnifies" (patch: Patch) {
   mesh = patch.mesh()
-  _ = worst_return(mesh, flatten.onto(mesh, patch.outline), patch.seed)
+  _ = worst_return(mesh, flatten.onto(mesh, patch.outline, each(Kind.all)), patch.seed)
 }
 
 test "a position near the end of a sock comes home less closely the longer that is" {

@@ -1,4 +1,4 @@
-import flatten { FlatMap, Mesh, Outline }
+import flatten { FlatMap, Kind, Mesh, Outline }
 import math { pi }
 import vectors { vec2, vec3 }
 import ./samples {
@@ -35,7 +35,7 @@ test "a sheared square is stretched by the golden ratio" {
 
 test "the stretches are the extremes over all directions" (seed: u16, steps: u8, outline: Outline) {
   mesh = crumpled_for(outline, seed, steps % 12)
-  expect_true_stretches(mesh, flatten.onto(mesh, outline))
+  expect_true_stretches(mesh, flatten.onto(mesh, outline, each(Kind.all)))
 }
 
 test "so are those of a dome, and of a sock" {
@@ -43,7 +43,7 @@ test "so are those of a dome, and of a sock" {
     revolved(9, 4, ring => ((ring / 3.0).sin(), (ring / 3.0).cos())),
     revolved(6, 10, ring => (1.0, ring / 2.0)),
   )
-  expect_true_stretches(mesh, flatten.onto(mesh, each(Outline.all)))
+  expect_true_stretches(mesh, flatten.onto(mesh, each(Outline.all), each(Kind.all)))
 }
 
 // Whole coordinates would hide any rounding in a product, so the unit varies.
@@ -68,7 +68,7 @@ test "so is that of a flat needle whose short edge has no length on the surface"
 fn expect_true_stretches_of_pile(picks: [u8; 25], unit: Tenths, outline: Outline) {
   pile = piled_up(picks)
   mesh = mesh_of(pile.vertices.map(vertex => vertex.scale(F64(unit) / 10.0)), pile.faces)
-  map = flatten.onto(mesh, outline) catch :no_area { return }
+  map = flatten.onto(mesh, outline, each(Kind.all)) catch :no_area { return }
   expect_true_stretches(mesh, map)
 }
 
