@@ -65,7 +65,8 @@ pub fn topology(mesh: Mesh) -> Topology {
 }
 
 // Spaces the mesh's border around the outline, and puts each inner vertex at a positive weighted
-// average of its neighbors. An even map never has more overall stretch than the plain one.
+// average of its neighbors. An even map lets the border slide along the outline, and never has more
+// overall stretch than the plain one.
 pub fn onto(mesh: Mesh, outline: Outline, kind: Kind = :plain) -> FlatMap fails Refusal {
   claim if succeeds {
     every face in mesh.faces { is_upright(result.points(), face) }

@@ -8,6 +8,7 @@ import ./measures { face_area }
 import ./mesh { Face }
 import ./outline { Outline }
 import ./relaxing
+import ./rim { Rim }
 import ./stretch
 
 pub data Patch { positions: [Vec3<F64>], faces: [Face], border: [Int], outline: Outline }
@@ -35,7 +36,8 @@ fn Patch.better(self, take known: Points, take proposed: Points) -> Points {
 fn Patch.relaxed(self, start: Points) -> Points {
   mean_area = math.sum_of(@faces, face => face_area(@positions, face)) / F64(@faces.size)
   moved(start, (edit points) => {
-    relaxing.relax(fans.all(@positions, @faces, padding * mean_area), @border, edit points)
+    var rim = Rim.new(@border, @outline, points)
+    relaxing.relax(fans.all(@positions, @faces, padding * mean_area), edit rim, edit points)
   })
 }
 

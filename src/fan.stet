@@ -52,6 +52,18 @@ pub fn Fan.newton_step(self, center: Vec2<F64>, points: [Vec2<F64>]) -> Vec2<F64
   step.scale(1.0 / (xx * yy - xy * xy))
 }
 
+// The same for a vertex that can only move along a line, as a multiple of its direction.
+pub fn Fan.newton_step_along(
+  self,
+  direction: Vec2<F64>,
+  center: Vec2<F64>,
+  points: [Vec2<F64>],
+) -> F64 {
+  Slope { downhill, xx, xy, yy } = @slope(center, points)
+  Vec2 { x, y } = direction
+  downhill.dot(direction) / (xx * x * x + 2.0 * xy * x * y + yy * y * y)
+}
+
 // Half of the cost's gradient, negated, and half of its second derivatives.
 data Slope { downhill: Vec2<F64>, xx: F64 = 0.0, xy: F64 = 0.0, yy: F64 = 0.0 }
 

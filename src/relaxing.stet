@@ -5,6 +5,7 @@ import math
 import vectors { Vec2 }
 import ./fan { Fan }
 import ./layout { snap }
+import ./rim { Rim }
 
 // The work ends with a round that takes less than this share off the cost, or with the last round.
 // It's counted and never timed, so that the same input always gives the same map.
@@ -16,13 +17,16 @@ const sweeps_per_round = 8
 // sweeps (successive over-relaxation).
 const strides = [1.8, 0.5, 0.1]
 
-pub fn relax(fans: [Fan], border: [Int], edit points: [Vec2<F64>]) {
-  held = Set.of(border)
-  free = List.filled_by(fans.size, vertex => vertex).filter(vertex => not held.has(vertex))
+pub fn relax(fans: [Fan], edit rim: Rim, edit points: [Vec2<F64>]) {
+  border = Set.of(rim.border)
+  inner = List.filled_by(fans.size, vertex => vertex).filter(vertex => not border.has(vertex))
   var cost = total_cost(fans, points)
   for _ in 0..most_rounds {
     for _ in 0..sweeps_per_round {
-      for vertex in free { move_inner(vertex, fans[vertex], edit points) }
+      for vertex in inner { move_inner(vertex, fans[vertex], edit points) }
+      for place in 0..border.size {
+        move_on_border(place, fans[rim.border[place]], edit rim, edit points)
+      }
     }
 
     before = replace(edit cost, total_cost(fans, points))
@@ -41,6 +45,17 @@ fn move_inner(vertex: Int, fan: Fan, edit points: [Vec2<F64>]) {
     to = snap(from + step.scale(stride))
     if fan.cost(to, points) < cost {
       points[vertex] = to
+      return
+    }
+  }
+}
+
+fn move_on_border(place: Int, fan: Fan, edit rim: Rim, edit points: [Vec2<F64>]) {
+  direction = rim.direction(place, points) else return
+  from = points[rim.border[place]]
+  (cost, step) = (fan.cost(from, points), fan.newton_step_along(direction, from, points))
+  for stride in strides {
+    if rim.slide(place, step * stride, edit points, (to, others) => fan.cost(to, others) < cost) {
       return
     }
   }

@@ -1,9 +1,10 @@
 import flatten { FlatMap, Mesh, Outline }
+import math
 import random
-import vectors { vec3 }
+import vectors { vec2, vec3 }
 import ./plain as textbook { thinnest }
 import ./rules { expect_sound_even, point }
-import ./samples { cells, crumpled_for, head, mesh_of, piled_up, pyramid, sheet }
+import ./samples { cells, crumpled_for, head, jagged, mesh_of, piled_up, pyramid, revolved, sheet }
 
 // Returns the even map of a patch that has a plain one, once it's been checked against that.
 fn even_beside_plain(mesh: Mesh, outline: Outline) -> FlatMap {
@@ -18,7 +19,14 @@ fn even_beside_plain(mesh: Mesh, outline: Outline) -> FlatMap {
     if flat.map(x => x.round()) == flat { expect point(even, vertex) == flat }
   }
 
+  expect point(even, even.border()[0]) == point(plain, plain.border()[0])
+  expect enclosed_area(even) >= 0.95 * enclosed_area(plain)
   even
+}
+
+fn enclosed_area(map: FlatMap) -> F64 {
+  points = map.border().map(vertex => point(map, vertex))
+  math.sum_of_pairs(points, points[1..] + points[..1], (from, to) => from.cross(to) / 2.0)
 }
 
 // The same patch in other units, with its vertices, its faces and their corners in another order.
@@ -53,6 +61,23 @@ test "a square that isn't distorted stays as it is" {
 test "a head is evened out" {
   mesh = each(head(), relisted(head(), 1), relisted(head(), 2))
   expect even_beside_plain(mesh, each(Outline.all)).overall_stretch() <= 1.25
+}
+
+test "a jagged edge slides, so that its ears aren't slivers" {
+  map = even_beside_plain(
+    each(jagged(10), relisted(jagged(10), 1), relisted(jagged(10), 2)),
+    :circle,
+  )
+  expect map.overall_stretch() <= 1.4
+  expect map.border().min() is some(lowest) and point(map, lowest) == vec2(1.0, 0.5)
+}
+
+test "a border that would bunch up stops at 95% of its area" {
+  // This cone leans far over to one side.
+  wheel = revolved(5, 1, ring => (ring, 0.0))
+  mesh = mesh_of([vec3(20.0, 10.0, 1.0)] + wheel.vertices[1..], wheel.faces)
+  expect enclosed_area(even_beside_plain(mesh, :circle))
+    < 0.951 * enclosed_area(flatten.onto(mesh, :circle))
 }
 
 test "a crumpled disk's even map is sound, and no worse" (seed: u16, steps: u8, outline: Outline) {
