@@ -1,5 +1,7 @@
 // Makes ever coarser versions of a disk, by merging inner vertices into their inner neighbors. The
 // border is left alone, and every vertex keeps its index.
+import math
+import vectors { Vec3 }
 import ./mesh { Face, at_corners }
 
 // The faces on the edge from `vertex` to `into` go, and its other faces get `into` in its place.
@@ -13,10 +15,10 @@ pub data Level { faces: List<Face>, merges: List<Merge> }
 const few_neighbors = 8
 
 // The first level is the disk itself. In the last, no edge joins two inner vertices.
-pub fn levels(faces: [Face], is_inner: [Bool], length: fn(Int, Int) -> F64) -> List<Level> {
+pub fn levels(faces: [Face], is_inner: [Bool], positions: [Vec3<F64>]) -> List<Level> {
   var all = List<Level>(), current = copy faces
   loop {
-    merges = choose_merges(current, is_inner, length)
+    merges = choose_merges(current, is_inner, positions)
     all.push(Level { faces: current, merges })
     if merges.is_empty() { return all }
 
@@ -27,21 +29,29 @@ pub fn levels(faces: [Face], is_inner: [Bool], length: fn(Int, Int) -> F64) -> L
   }
 }
 
-// Short edges go first, since merging their ends changes the surface least.
-fn choose_merges(faces: [Face], is_inner: [Bool], length: fn(Int, Int) -> F64) -> List<Merge> {
+// The other two corners of each face at a vertex.
+type Ring = List<(Int, Int)>
+
+fn choose_merges(faces: [Face], is_inner: [Bool], positions: [Vec3<F64>]) -> List<Merge> {
   // These only have the edges that leave an inner vertex.
-  var rings = List.filled(is_inner.size, List<Int>()), edges = Set<(Int, Int)>()
+  var rings = List.filled(is_inner.size, Ring()), edges = Set<(Int, Int)>()
   for [a, b, c] in faces {
-    for (from, to) in [(a, b), (b, c), (c, a)] {
+    for (from, to, third) in [(a, b, c), (b, c, a), (c, a, b)] {
       if not is_inner[from] { continue }
-      rings[from].push(to)
+      rings[from].push((to, third))
       edges.add((from, to))
     }
   }
 
-  is_hub = rings.map(ring => ring.count(neighbor => is_inner[neighbor]) > few_neighbors)
+  is_hub = rings.map(ring => ring.count(((neighbor, _)) => is_inner[neighbor]) > few_neighbors)
   var candidates = edges.keys().filter(((_, into)) => is_inner[into])
-  candidates.sort_by(((vertex, into)) => (is_hub[vertex], length(vertex, into)))
+  candidates.sort_by(((vertex, into)) => {
+    if is_hub[vertex] {
+      F64.infinity()
+    } else {
+      damage(Merge { vertex, into }, rings[vertex], positions)
+    }
+  })
 
   var merges = List<Merge>(), has_changed = List.filled(is_inner.size, false)
   for (vertex, into) in candidates {
@@ -49,14 +59,25 @@ fn choose_merges(faces: [Face], is_inner: [Bool], length: fn(Int, Int) -> F64) -
 
     // The edge's two faces give its ends two neighbors in common. With a third, the result wouldn't
     // be a disk.
-    if rings[vertex].count(neighbor => edges.has((into, neighbor))) > 2 { continue }
+    if rings[vertex].count(((neighbor, _)) => edges.has((into, neighbor))) > 2 { continue }
     merges.push(Merge { vertex, into })
     has_changed[vertex] = true
-    for neighbor in rings[vertex] {
+    for (neighbor, _) in rings[vertex] {
       has_changed[neighbor] = true
       if neighbor != into { edges.extend([(into, neighbor), (neighbor, into)]) }
     }
   }
 
   merges
+}
+
+// In proportion to the volume that the faces sweep as the vertex moves. The edge's length only
+// decides where the surface is about flat. By length alone, a tube's edges come to spiral around
+// it, and leave a twist in the map that no relaxing undoes.
+fn damage(merge: Merge, ring: Ring, positions: [Vec3<F64>]) -> F64 {
+  from = positions[merge.vertex]
+  move = positions[merge.into] - from
+  swept =
+    math.sum_of(ring, ((a, b)) => (positions[a] - from).cross(positions[b] - from).dot(move).abs())
+  swept + 1e-5 * move.length().powi(3)
 }

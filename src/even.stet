@@ -2,11 +2,12 @@
 // each is judged by the same check and the same figure as the caller gets.
 import math
 import vectors { Vec2, Vec3 }
-import ./fan as fans
+import ./fan as fans { fine_padding }
 import ./layout { Layout }
 import ./measures { face_area }
 import ./mesh { Face }
 import ./outline { Outline }
+import ./refining
 import ./relaxing
 import ./rim { Rim }
 import ./stretch
@@ -15,11 +16,15 @@ pub data Patch { positions: [Vec3<F64>], faces: [Face], border: [Int], outline: 
 
 type Points = List<Vec2<F64>?>
 
-// Each face is taken to be larger by this share of the mean face, so that none has no area.
-const padding = 1e-6
-
 // Returns the best map that it finds, which may be the plain one, folded or not.
-pub fn Patch.even_out(self, take plain: Points) -> Points { @better(plain, @relaxed(plain)) }
+pub fn Patch.even_out(self, take plain: Points) -> Points {
+  refined = @refined(plain)
+  if @beats(refined, plain) { return refined }
+
+  // The plain map can be the better start, as on a shallow patch of long slivers.
+  relaxed = @relaxed(plain)
+  if @beats(relaxed, plain) { relaxed } else { plain }
+}
 
 // A map's overall stretch, or none if it's folded.
 fn Patch.figure(self, points: Points) -> F64? {
@@ -27,23 +32,29 @@ fn Patch.figure(self, points: Points) -> F64? {
   stretch.measure(layout, @positions).overall
 }
 
-fn Patch.better(self, take known: Points, take proposed: Points) -> Points {
-  figure = @figure(proposed) else return known
-  to_beat = @figure(known) else return proposed
-  if figure < to_beat { proposed } else { known }
+fn Patch.beats(self, proposed: Points, plain: Points) -> Bool {
+  figure = @figure(proposed) else return false
+  to_beat = @figure(plain) else return true
+  figure < to_beat
 }
 
-fn Patch.relaxed(self, start: Points) -> Points {
+fn Patch.refined(self, plain: Points) -> Points {
+  @moved(
+    plain,
+    (edit rim, edit points) => refining.refine(@positions, @faces, edit rim, edit points),
+  )
+}
+
+fn Patch.relaxed(self, plain: Points) -> Points {
   mean_area = math.sum_of(@faces, face => face_area(@positions, face)) / F64(@faces.size)
-  moved(start, (edit points) => {
-    var rim = Rim.new(@border, @outline, points)
-    relaxing.relax(fans.all(@positions, @faces, padding * mean_area), edit rim, edit points)
-  })
+  around = fans.all(@positions, @faces, fine_padding * mean_area)
+  @moved(plain, (edit rim, edit points) => relaxing.relax(around, edit rim, edit points))
 }
 
-// Lets `move` work on a map without optionals. No face reads the point of an unused vertex.
-fn moved(start: Points, move: fn(edit List<Vec2<F64>>)) -> Points {
-  var points = start.map(point => point else Vec2.zero())
-  move(edit points)
-  List.filled_by(start.size, vertex => start[vertex].map(_ => points[vertex]))
+// Lets `move` work on a copy of the plain map. No face reads the point of an unused vertex.
+fn Patch.moved(self, plain: Points, move: fn(edit Rim, edit List<Vec2<F64>>)) -> Points {
+  var points = plain.map(point => point else Vec2.zero())
+  var rim = Rim.new(@border, @outline, points)
+  move(edit rim, edit points)
+  List.filled_by(plain.size, vertex => plain[vertex].map(_ => points[vertex]))
 }

@@ -7,6 +7,9 @@ import vectors { Vec2, Vec3, vec2 }
 import ./measures { face_area }
 import ./mesh { Face }
 
+// As a share of the mean face's area, this is enough padding, and too little to change a fair face.
+pub const fine_padding = 1e-6
+
 pub type Fan { wedges: List<Wedge> = [] }
 
 // A face as it's seen from one corner. In the face's own plane, with that corner at the origin,
@@ -34,6 +37,8 @@ pub fn all(positions: [Vec3<F64>], faces: [Face], padding: F64) -> List<Fan> {
 
   fans
 }
+
+pub fn Fan.is_empty(self) -> Bool { @wedges.is_empty() }
 
 // The faces' cost if the vertex were at `center`, or infinity if that would fold one.
 pub fn Fan.cost(self, center: Vec2<F64>, points: [Vec2<F64>]) -> F64 {
@@ -94,4 +99,37 @@ fn Wedge.gradients(self, u: Vec2<F64>, v: Vec2<F64>) -> [Vec2<F64>; 2] {
     (u.scale(@along) - v.scale(@base)).perpendicular().scale(factor),
     u.perpendicular().scale(@height * factor),
   ]
+}
+
+// The mean of an inner vertex's neighbors.
+pub fn Fan.middle(self, points: [Vec2<F64>]) -> Vec2<F64> {
+  var mean = vec2(0.0, 0.0)
+  for wedge in @wedges { mean += points[wedge.a].scale(1.0 / F64(@wedges.size)) }
+  mean
+}
+
+// A point where no face is folded, for an inner vertex that could be at its neighbor's point and
+// only collapse the two faces that they share. It's on the line that halves the angle between
+// their far corners, halfway to where another face would collapse.
+pub fn Fan.room_beside(self, neighbor: Int, points: [Vec2<F64>]) -> Vec2<F64> {
+  start = points[neighbor]
+  after = @wedges.first_where(wedge => wedge.a == neighbor) else panic("the edge has two faces")
+  before = @wedges.first_where(wedge => wedge.b == neighbor) else panic("the edge has two faces")
+  direction = bisector(points[after.b] - start, points[before.a] - start)
+  var reach = F64.infinity()
+  for wedge in @wedges {
+    (u, v) = (points[wedge.a] - start, points[wedge.b] - start)
+    closing = direction.cross(v - u)
+    if closing > 0.0 { reach = min(reach, u.cross(v) / closing) }
+  }
+
+  start + direction.scale(reach / 2.0)
+}
+
+// The direction that's halfway from one to another, counterclockwise. Each formula cancels where
+// the other is used.
+fn bisector(from: Vec2<F64>, to: Vec2<F64>) -> Vec2<F64> {
+  (u, v) = (from.normalize_or_zero(), to.normalize_or_zero())
+  if u.dot(v) < 0.0 { return (u - v).perpendicular() }
+  (u + v).scale(if u.cross(v) > 0.0 { 1.0 } else { -1.0 })
 }

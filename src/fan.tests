@@ -35,3 +35,10 @@ test "the slope has the cost's derivatives" (seed: u16) {
   expect ((back + on) / 2.0 - here - (xx * x * x + 2.0 * xy * x * y + yy * y * y)).abs()
     < 1e-13 * here
 }
+
+test "there's room beside a neighbor, whether its corner is sharp, straight or hollow" {
+  (x, squeeze) = (each(-1e9, -1.0, 0.0, 0.5, 9.0), each(1.0, 1e-12))
+  points = [vec2(x, 0.0), vec2(0.0, -squeeze), vec2(10.0, 0.0), vec2(0.0, squeeze)]
+  fan = all([vec3(0.0, 0.0, 0.0); 5], [[0, 1, 4], [1, 2, 4], [2, 3, 4], [3, 0, 4]], 1.0)[4]
+  expect fan.cost(fan.room_beside(0, points), points).is_finite()
+}

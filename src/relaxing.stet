@@ -9,7 +9,7 @@ import ./rim { Rim }
 
 // The work ends with a round that takes less than this share off the cost, or with the last round.
 // It's counted and never timed, so that the same input always gives the same map.
-const least_gain = 0.002
+const least_gain = 0.0005
 const most_rounds = 50
 const sweeps_per_round = 8
 
@@ -19,7 +19,9 @@ const strides = [1.8, 0.5, 0.1]
 
 pub fn relax(fans: [Fan], edit rim: Rim, edit points: [Vec2<F64>]) {
   border = Set.of(rim.border)
-  inner = List.filled_by(fans.size, vertex => vertex).filter(vertex => not border.has(vertex))
+  inner = List
+    .filled_by(fans.size, vertex => vertex)
+    .filter(vertex => not fans[vertex].is_empty() and not border.has(vertex))
   var cost = total_cost(fans, points)
   for _ in 0..most_rounds {
     for _ in 0..sweeps_per_round {

@@ -6,11 +6,7 @@ import ./samples { crumpled, mesh_of, revolved, tube }
 fn checked_levels(mesh: Mesh) -> List<Level> {
   border = plain_circle(mesh)
   is_inner = List.filled_by(mesh.vertices.size, vertex => not border.has(vertex))
-  levels = coarsening.levels(
-    mesh.faces,
-    is_inner,
-    (a, b) => (mesh.vertices[a] - mesh.vertices[b]).length(),
-  )
+  levels = coarsening.levels(mesh.faces, is_inner, mesh.vertices)
   expect levels[0].faces == mesh.faces
   for number, level in levels {
     coarse = mesh_of(mesh.vertices, level.faces)

@@ -4,7 +4,10 @@ import random
 import vectors { vec2, vec3 }
 import ./plain as textbook { thinnest }
 import ./rules { expect_sound_even, point }
-import ./samples { cells, crumpled_for, head, jagged, mesh_of, piled_up, pyramid, revolved, sheet }
+import ./samples {
+  cells, comb, crumpled_for, head, jagged, mesh_of, piled_up, pyramid, revolved, sheet, tube,
+  without_ears,
+}
 
 // Returns the even map of a patch that has a plain one, once it's been checked against that.
 fn even_beside_plain(mesh: Mesh, outline: Outline) -> FlatMap {
@@ -99,4 +102,62 @@ test "a face with no area on the surface is far higher than a rounding error in 
   if each(false, true) { vertices[c] = vertices[a] }
   map = even_beside_plain(mesh_of(vertices, whole.faces), each(Outline.all))
   expect thinnest(whole, map.points().filter_map(flat => flat)) > 1e-12
+}
+
+test "a finger is evened out, however it's listed" {
+  mesh = each(tube(8), relisted(tube(8), 1), relisted(tube(8), 2))
+  expect even_beside_plain(mesh, each(Outline.all)).overall_stretch() <= 1.8
+}
+
+fn even_in_place_of_folded(mesh: Mesh, outline: Outline) -> FlatMap {
+  expect flatten.onto(mesh, outline) fails :folded(_)
+  map = flatten.onto(mesh, outline, :even)
+  expect_sound_even(mesh, map, outline)
+  map
+}
+
+test "a sock that's too long for a plain map gets an even one, whose round trips come home" {
+  // When the shortest edges were merged first, this order twisted the map to a figure of 5.5.
+  mesh = each(tube(60), relisted(tube(60), 97))
+  map = even_in_place_of_folded(mesh, :circle)
+  expect map.overall_stretch() <= 5.0
+  radius = mesh.vertices.map(vertex => vertex.x).max() else panic("there are vertices")
+  for [a, b, c] in mesh.faces {
+    middle = (mesh.vertices[a] + mesh.vertices[b] + mesh.vertices[c]).scale(1.0 / 3.0)
+    expect map.to_flat(middle) is some(spot)
+      and map.to_surface(spot.flat) is some(home)
+      and (home.position - middle).length() < 1e-9 * radius
+  }
+}
+
+type Spokes = Int where 3 <= it <= 6
+
+test "so does a narrow one, however it's listed" (spokes: Spokes, seed: u16, outline: Outline) {
+  if spokes == 3 and outline is :square { return }
+  expect even_in_place_of_folded(relisted(tube(45, spokes), seed), outline).overall_stretch() < 6.0
+}
+
+test "a comb is evened out on the square, even if its plain map is folded" {
+  expect even_beside_plain(without_ears(comb(10)), :square).overall_stretch() <= 3.6
+  long = without_ears(comb(24))
+  mesh = each(long, relisted(long, 1), relisted(long, 2))
+  expect even_in_place_of_folded(mesh, :square).overall_stretch() <= 5.5
+}
+
+test "so is a crumpled disk that's in effect a long tube" {
+  outline = each(Outline.all)
+  expect even_in_place_of_folded(crumpled_for(outline, 0, 250), outline).overall_stretch() < 6.0
+}
+
+test "a shallow cone of slivers is improved too" {
+  mesh = revolved(400, 2, ring => (ring, ring))
+  expect even_beside_plain(mesh, :square).points() != flatten.onto(mesh, :square).points()
+}
+
+test "an even map is the same each time, and in any units that don't round" {
+  mesh = sheet(4, 4, (x, y) => vec3(x, y, 4.0 * x * y))
+  unit = 1.0.ldexp(each(-1000, 0, 1000))
+  scaled = mesh_of(mesh.vertices.map(vertex => vertex.scale(unit)), mesh.faces)
+  expect flatten.onto(scaled, :circle, :even).points()
+    == flatten.onto(mesh, :circle, :even).points()
 }

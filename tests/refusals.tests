@@ -1,11 +1,11 @@
-import flatten { Mesh, Outline }
+import flatten { Kind, Mesh, Outline, Topology }
 import random
 import vectors { Vec3, vec3 }
 import ./rules { expect_sound }
-import ./samples { crumpled, joined, mesh_of, piled_up, revolved, sheet, star, torus_faces }
+import ./samples { crumpled, joined, mesh_of, piled_up, revolved, sheet, star, torus_faces, tube }
 
-fn answer(mesh: Mesh, outline: Outline) -> Text {
-  _ = flatten.onto(mesh, outline) catch e { return "{e}" }
+fn answer(mesh: Mesh, outline: Outline, kind: Kind = :plain) -> Text {
+  _ = flatten.onto(mesh, outline, kind) catch e { return "{e}" }
   "flattened"
 }
 
@@ -112,4 +112,24 @@ test "a flat comb with long teeth is too squeezed on the square, and still fits 
   expect_sound(short, flatten.onto(short, :square), :square)
   expect flatten.onto(long, :square) fails :folded(_)
   expect_sound(long, flatten.onto(long, :circle), :circle)
+}
+
+test "an even map has the plain one's other refusals" {
+  mesh = each(
+    joined(torus_faces()[1..]),
+    joined([[0, 1, 2], [0, 3, 2]]),
+    sheet(1, 1, (x, _) => vec3(x, 0.0, 0.0)),
+    joined([[0, 1, 2]]),
+    star(6),
+  )
+  outline = each(Outline.all)
+  expect answer(mesh, outline, :even) == answer(mesh, outline)
+}
+
+test "both maps refuse a comb that still has its ears, and a finger with no tip" {
+  kind = each(Kind.all)
+  expect flatten.onto(samples.comb(each(10, 24)), :square, kind) fails :too_many_ears(7)
+  open = mesh_of(tube(8).vertices, tube(8).faces.filter(face => not face.has(0)))
+  expect flatten.onto(open, each(Outline.all), kind) fails :not_a_disk(counts)
+    and counts == Topology { pieces: 1, borders: 2, handles: 0 }
 }
