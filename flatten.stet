@@ -88,7 +88,29 @@ pub fn onto(mesh: Mesh, outline: Outline, kind: Kind = :plain) -> FlatMap fails 
   claim if fails :not_a_disk(counts) { counts == topology(mesh) }
   claim if succeeds { piece_count(mesh.faces) == 1 and is_wound_alike(mesh.faces) }
   claim if fails :mixed_winding(one, other) { disagree(mesh.faces, one, other) }
+  claim succeeds == (chosen_figure(mesh, outline, kind) is not none)
+  claim if succeeds {
+    identical(some(result.overall_stretch()), chosen_figure(mesh, outline, kind))
+  }
 
+  draft = Draft.of(mesh, outline)
+  (frame, positions) = (draft.frame, draft.positions)
+  points = draft.points(mesh, outline, kind)
+  layout = Layout.new(points, mesh.faces, draft.border, outline) catch folded {
+    fail :folded(folded.face)
+  }
+
+  distortion = stretch.measure(layout, positions)
+
+  // No face reads the point of an unused vertex.
+  flat = Locator.new(layout.points.map(point => Vec3.of(point else Vec2.zero(), 0.0)), mesh.faces)
+  FlatMap { layout, frame, distortion, flat, surface: Locator.new(positions, mesh.faces) }
+}
+
+// The plain map, before it's checked for folds.
+data Draft { frame: Frame, positions: List<Vec3<F64>>, border: List<Int>, plain: List<Vec2<F64>?> }
+
+fn Draft.of(mesh: Mesh, outline: Outline) -> Draft fails Refusal {
   disk = Disk.of(mesh)
   frame = Frame.around(mesh)
   positions = mesh.vertices.map(vertex => frame.local(vertex))
@@ -102,18 +124,33 @@ pub fn onto(mesh: Mesh, outline: Outline, kind: Kind = :plain) -> FlatMap fails 
   snapped = points.map(point => point.map(p => snap(p)))
   order = border.map(placed => placed.0)
   proof borders.any_start_will_do(mesh.faces, disk.border, order)
-  chosen = match kind {
-    :plain => snapped
-    :even => Patch { positions, faces: mesh.faces, border: order, outline }.even_out(snapped)
+  Draft { frame, positions, border: order, plain: snapped }
+}
+
+fn Draft.points(self, mesh: Mesh, outline: Outline, kind: Kind) -> List<Vec2<F64>?> {
+  match kind {
+    :plain => @plain
+    :even => @patch(mesh, outline).even_out(@plain)
   }
+}
 
-  layout = Layout.new(chosen, mesh.faces, order, outline) catch folded { fail :folded(folded.face) }
+fn Draft.patch(self, mesh: Mesh, outline: Outline) -> Patch {
+  Patch { positions: @positions, faces: mesh.faces, border: @border, outline }
+}
 
-  distortion = stretch.measure(layout, positions)
+// The overall stretch of the points that `onto` chooses, or none if it refuses them.
+spec fn chosen_figure(mesh: Mesh, outline: Outline, kind: Kind) -> F64? {
+  draft = Draft.of(mesh, outline) catch _ { return none }
+  draft.patch(mesh, outline).figure(draft.points(mesh, outline, kind))
+}
 
-  // No face reads the point of an unused vertex.
-  flat = Locator.new(layout.points.map(point => Vec3.of(point else Vec2.zero(), 0.0)), mesh.faces)
-  FlatMap { layout, frame, distortion, flat, surface: Locator.new(positions, mesh.faces) }
+// Asking for an even map never loses a map, or makes its overall stretch worse.
+pub proof fn even_is_no_worse(mesh: Mesh, outline: Outline) {
+  claim if onto(mesh, outline) returns _ and onto(mesh, outline, :even) fails _ { false }
+  claim if onto(mesh, outline) returns plain and onto(mesh, outline, :even) returns even {
+    even.overall_stretch() < plain.overall_stretch()
+      or identical(even.overall_stretch(), plain.overall_stretch())
+  }
 }
 
 // Adds a vertex in the middle of each inner edge that joins two border vertices. The surface keeps

@@ -18,6 +18,8 @@ type Points = List<Vec2<F64>?>
 
 // Returns the best map that it finds, which may be the plain one, folded or not.
 pub fn Patch.even_out(self, take plain: Points) -> Points {
+  claim identical(result, old plain) or @improves_on(result, old plain)
+
   refined = @refined(plain)
   if @beats(refined, plain) { return refined }
 
@@ -27,7 +29,7 @@ pub fn Patch.even_out(self, take plain: Points) -> Points {
 }
 
 // A map's overall stretch, or none if it's folded.
-fn Patch.figure(self, points: Points) -> F64? {
+pub fn Patch.figure(self, points: Points) -> F64? {
   layout = Layout.new(points, @faces, @border, @outline) catch _ { return none }
   stretch.measure(layout, @positions).overall
 }
@@ -57,4 +59,9 @@ fn Patch.moved(self, plain: Points, move: fn(edit Rim, edit List<Vec2<F64>>)) ->
   var rim = Rim.new(@border, @outline, points)
   move(edit rim, edit points)
   List.filled_by(plain.size, vertex => plain[vertex].map(_ => points[vertex]))
+}
+
+pub spec fn Patch.improves_on(self, points: Points, plain: Points) -> Bool {
+  @figure(points) is some(figure)
+    and if @figure(plain) is some(to_beat) { figure < to_beat } else { true }
 }
