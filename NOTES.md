@@ -1,7 +1,7 @@
 # Notes
 
 ## Open questions
-None.
+- **May an even map choose its own corners on the square?** The ticket asks for the plain map's corners, and for a figure of at most 3.6 on the comb with teeth of 10, in any order. But the plain map breaks ties among corners by the order of the vertices. About 8% of orders put them on the four teeth at one end, and there the even figure is 3.64 to 3.66. A second, unrelated method stopped at the same figures, so those seem to be the least for those corners. The corners are kept, and the figure is missed for those orders.
 
 ## Rules that must always hold
 Rules 1 to 6 hold of plain and even maps alike.
@@ -23,6 +23,7 @@ Rules 1 to 6 hold of plain and even maps alike.
 - A tube that only just fits is accepted, since nothing is folded and its stretches show the loss (rule 5).
 - An even map's border slides along the outline, in order, and no two of its vertices meet. On the square it has the plain map's corners. On the circle it has the same rightmost vertex, and encloses at least 95% of the area that it does when spaced by length.
 - If nothing better is found, the even map is the plain one. It's refused as `:folded` only when no map without folds was found, and its other refusals are the plain map's.
+- The even map is the end of a search, so listing a patch in another order, or in units that round differently, can give other points. No border vertex slides to within about 1e-6 of the next.
 - The same input always gives the same map, however busy the machine is.
 - A patch that can't fit the square, for a border of three vertices or over four ears, is refused with its own reason. The mesh is never changed silently.
 - The counts of a mesh that isn't a surface are those of the mesh cut apart where three faces share an edge or sheets touch at a vertex. Those places are counted too.

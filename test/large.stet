@@ -1,6 +1,6 @@
 // Flattens large patches of several shapes, checks the lookups on them, and prints the times. The
-// argument is the number of vertices.
-import flatten { Face, Mesh, Outline }
+// argument is the number of vertices, for all but the head and the sock.
+import flatten { Face, Kind, Mesh, Outline }
 import math { tau }
 import random
 import vectors { vec3 }
@@ -56,10 +56,40 @@ fn studs(columns: Size) -> Mesh {
   Mesh.new(numbers.keys().map(((x, y, z)) => vec3(F64(x), F64(y), F64(z))), faces)
 }
 
-fn check(name: Str, mesh: Mesh, outline: Outline) {
+// Rings around vertex 0. `profile` gives a ring's radius and height, from its number.
+fn revolved(spokes: Size, rings: Size, profile: fn(F64) -> (F64, F64)) -> Mesh {
+  vertices = List.filled_by(1 + spokes * rings, i => {
+    (radius, height) = profile(F64(i.ceil_div(spokes)))
+    angle = tau * F64(i % spokes) / F64(spokes)
+    vec3(radius * angle.cos(), radius * angle.sin(), height)
+  })
+
+  var faces = List<Face>()
+  for a in 1..vertices.size {
+    b = if a % spokes == 0 { a + 1 - spokes } else { a + 1 }
+    if a <= spokes {
+      faces.push([0, a, b])
+    } else {
+      faces.extend([[a - spokes, a, b], [a - spokes, b, b - spokes]])
+    }
+  }
+
+  Mesh.new(vertices, faces)
+}
+
+// The map's overall stretch mustn't be over `limit`.
+fn check(
+  name: Str,
+  mesh: Mesh,
+  outline: Outline,
+  kind: Kind = :plain,
+  limit: F64 = F64.infinity(),
+) {
   start = Clock.monotonic()
-  map = flatten.onto(mesh, outline)
+  map = flatten.onto(mesh, outline, kind)
   flattened = Clock.monotonic()
+  figure = map.overall_stretch()
+  if not (figure <= limit) { panic("the {name} has an overall stretch of {figure}") }
   for i in 0..1000 {
     face = i * mesh.faces.size / 1000
     [a, b, c] = map.triangle(face)
@@ -76,8 +106,27 @@ fn check(name: Str, mesh: Mesh, outline: Outline) {
   }
 
   Console.print(
-    "{name}, {mesh.faces.size} faces, onto the {outline}: {flattened - start}, and {(Clock.monotonic() - flattened) / 2000} for a lookup"
+    "{name}, {mesh.faces.size} faces, {kind} on the {outline}: stretch {figure.to_fixed(2)} in {flattened - start}, and {(Clock.monotonic() - flattened) / 2000} for a lookup"
   )
+}
+
+fn check_even_maps() {
+  head = revolved(256, 196, ring => {
+    angle = (150.0 * ring / 196.0).to_radians()
+    (angle.sin(), angle.cos())
+  })
+
+  if head.faces.size != 100_096
+      or flatten.onto(head, :circle).overall_stretch().to_fixed(2) != "3.35" {
+    panic("the head's plain map has changed")
+  }
+
+  start = Clock.monotonic()
+  check("head", head, :circle, :even, 1.25)
+  if Clock.monotonic() - start >= 30s { panic("the head's even map took too long") }
+
+  // A sock's figure grows as the square root of its length, so this is as good as 5 is at 60 radii.
+  check("sock", revolved(16, 1920, ring => (min(ring, 1.0), ring / 2.0)), :circle, :even, 20.0)
 }
 
 fn main() {
@@ -87,4 +136,6 @@ fn main() {
   check("ribbon", hills(size / 5, 5), :circle)
   check("cone", cone(size / 2), :square)
   check("studs", studs((size / 32).isqrt()), :square)
+  check("cone", cone(size / 2), :square, :even)
+  check_even_maps()
 }

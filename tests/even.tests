@@ -144,7 +144,29 @@ test "a comb is evened out on the square, even if its plain map is folded" {
   expect even_in_place_of_folded(mesh, :square).overall_stretch() <= 5.5
 }
 
-test "so is a crumpled disk that's in effect a long tube" {
+test "the short comb reaches 3.6 in any order, unless its corners rule that out" (seed: u16) {
+  expect_even_comb(seed)
+}
+
+test "they do when they're on the four teeth at one end (see NOTES.md)" {
+  expect_even_comb(each(6, 10))
+}
+
+fn expect_even_comb(seed: u16) {
+  mesh = relisted(without_ears(comb(10)), seed)
+  map = even_beside_plain(mesh, :square)
+  unit = (mesh.vertices.map(vertex => vertex.x).max() else panic("there are vertices")) / 22.0
+  teeth = map.border()
+    .filter(vertex => point(map, vertex).map(x => x.round()) == point(map, vertex))
+    .filter(vertex => mesh.vertices[vertex].y > 0.0)
+    .map(vertex => ((mesh.vertices[vertex].x / unit - 1.0) / 4.0).round())
+    .sorted()
+
+  is_lopsided = teeth == [0.0, 1.0, 2.0, 3.0] or teeth == [2.0, 3.0, 4.0, 5.0]
+  expect map.overall_stretch() <= if is_lopsided { 3.7 } else { 3.6 }
+}
+
+test "a crumpled disk that's in effect a long tube gets an even map" {
   outline = each(Outline.all)
   expect even_in_place_of_folded(crumpled_for(outline, 0, 250), outline).overall_stretch() < 6.0
 }
