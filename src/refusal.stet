@@ -12,7 +12,7 @@ pub type Refusal =
   // This many parts are each cut off by an inner edge between two border vertices. Each would
   // collapse onto a side of the square unless it had a corner, and there are only four.
   | too_many_ears(Int)
-  // This face came out flipped or collapsed, as happens at the end of a very long, thin tube.
+  // This face came out flipped or collapsed, as happens in the plain map of a very long, thin tube.
   | folded(Int)
 
 pub Refusal is Shown {
