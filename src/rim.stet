@@ -1,6 +1,5 @@
 // Says how far an even map's border may slide along the outline. A place is an index into the
 // border.
-import arrays
 import math
 import vectors { Vec2, vec2 }
 import ./layout { snap }
@@ -65,5 +64,10 @@ pub fn Rim.slide(
 }
 
 fn Rim.around(self, place: Int, points: [Vec2<F64>]) -> [Vec2<F64>; 3] {
-  arrays.map([place - 1, place, place + 1], at => points[@border[at.floor_mod(@border.size)]])
+  size = @border.size
+  [
+    points[@border[(place + size - 1) % size]],
+    points[@border[place]],
+    points[@border[(place + 1) % size]],
+  ]
 }
