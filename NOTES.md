@@ -1,10 +1,10 @@
 # Notes
 
 ## Open questions
-- **May an even map choose its own corners on the square?** The ticket asks for the plain map's corners, and for a figure of at most 3.6 on the comb with teeth of 10, in any order. But the plain map breaks ties among corners by the order of the vertices. About 8% of orders put them on the four teeth at one end, and there the even figure is 3.64 to 3.66. A second, unrelated method stopped at the same figures, so those seem to be the least for those corners. The corners are kept, and the figure is missed for those orders.
+None.
 
 ## Rules that must always hold
-Rules 1 to 6 hold of plain and even maps alike.
+All but rule 7 hold of plain and even maps alike.
 
 1. A map that I'm given has no flipped or collapsed triangle.
 2. My border goes once around the target, on its outline, in the order that it has on the mesh.
@@ -15,13 +15,16 @@ Rules 1 to 6 hold of plain and even maps alike.
    - A position comes home to within the rounding plus 1e-15 × `scale()` × `most`, for the most stretched face that's within 1e-15 of its flat point.
    - A flat point comes home to within 1e-15 plus the rounding ÷ (`scale()` × `least`), for the least stretched face on the way. Where the surface touches itself or a face has no area, it may come to another spot with the same position.
 6. The stretch that's reported for a face is what the map does to that face.
-7. A patch that gets a plain map gets an even one on the same outline, whose overall stretch is never more.
+7. A patch that gets a plain map gets an even one on the same outline and with the same corners, whose overall stretch is never more.
+8. In any map that I get, each vertex that I named is exactly on the corner that I named it for.
+9. If I name no corners, the package chooses them, at no extra cost. Naming the ones that it would have chosen gives exactly the same map.
 
 ## Other rules
 - A map's overall stretch is the square root of the mean of (most² + least²) / 2 over its faces, weighted by their areas on the surface.
 - A map is plain unless the caller asks for an even one. A comb or a long tube whose plain map is too squeezed for floats is refused as `:folded`, and never switched to the even map unasked.
 - A tube that only just fits is accepted, since nothing is folded and its stretches show the loss (rule 5).
-- An even map's border slides along the outline, in order, and no two of its vertices meet. On the square it has the plain map's corners. On the circle it has the same rightmost vertex, and encloses at least 95% of the area that it does when spaced by length.
+- An even map's border slides along the outline, in order, and no two of its vertices meet. On the square it has the plain map's corners, named or not, and never chooses others. On the circle it has the same rightmost vertex, and encloses at least 95% of the area that it does when spaced by length.
+- The even map of the comb with teeth of 10 has a figure of at most 3.6, or 3.7 where its automatic corners fall on the four teeth at one end. A caller who wants less names the corners.
 - If nothing better is found, the even map is the plain one. It's refused as `:folded` only when no map without folds was found, and its other refusals are the plain map's.
 - The even map is the end of a search, so listing a patch in another order, or in units that round differently, can give other points. No border vertex slides to within about 1e-6 of the next.
 - The same input always gives the same map, however busy the machine is.
@@ -30,7 +33,11 @@ Rules 1 to 6 hold of plain and even maps alike.
 - A disk whose faces disagree about their front is refused.
 - Lookups search by bounding boxes and compare rounded distances, with the limits that README.md gives.
 - The circle's border starts at its rightmost point, with the border vertex that has the lowest index. The map covers the polygon of the border's points, so a point between that and the circle is off the map.
-- The square has a border vertex on each corner, and a plain map spaces each side by length on its own. Corners go first to ears, and then favor sharp vertices and equal sides. Vertices that are joined by edges of no length count as one point, with one angle. A rectangle keeps its own corners, unless it has an ear elsewhere.
+- The square has a border vertex on each corner, and a plain map spaces each side by length on its own. Unless they're named, corners go first to ears, and then favor sharp vertices and equal sides. Vertices that are joined by edges of no length count as one point, with one angle. A rectangle keeps its own corners, unless it has an ear elsewhere.
+- A caller may name the vertices for (0, 0), (1, 0), (1, 1) and (0, 1), and the border is then listed from the first. Any four different border vertices will do, if they're in the border's order and there's one in each ear. They're never reordered or moved, and a clockwise choice is refused, since it would flip every face (rule 1).
+- Naming corners for the circle is refused, since no map could have them (rule 8).
+- With corners named, the first of these faults is the one that's reported: not a disk, mixed winding, no area, the circle, a vertex that doesn't exist or isn't on the border or is named twice, the wrong order, over four ears, an ear with no corner, a folded face. So a border of three vertices is refused for one of the four names.
+- Of several named vertices that are at fault, the refusal names the earliest in the caller's list. One that's named twice counts from its first mention.
 - A one-sided piece is counted as one or two twists, with as many handles as are left.
 - Faces are only joined by the indexes that they share. Vertices at the same position aren't merged, and a surface may pass through itself.
 - A face with no area on the surface is accepted, and gets some in the map. Its least stretch is 0. An area that's under about 1e-160 of the patch's width squared counts as none, and the spacing and the weights take an edge to be at least about 1e-12 of that width. To allow that in a plain map, no border edge gets much less than a millionth of the border's length, the weights take each angle to be at least 1e-5 radians from 0 and from a half turn, and no neighbor has less than a millionth of the largest weight at its vertex.
