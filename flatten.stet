@@ -5,6 +5,7 @@ pub module
 import vectors { Vec2, Vec3 }
 import ./src/averages
 import ./src/border as borders { is_border_of }
+import ./src/corners as square_corners
 import ./src/disk { Disk, disagree, is_wound_alike }
 import ./src/edges { Edges, are_branching_edges }
 import ./src/even { Patch }
@@ -26,7 +27,9 @@ pub type Face = meshes.Face
 pub type MeshError = meshes.MeshError
 pub type Topology = topologies.Topology
 pub type Outline = outlines.Outline
+pub type Corners = square_corners.Corners
 pub type Refusal = refusal.Refusal
+pub type CornerError = refusal.CornerError
 pub type Split = splitting.Split
 pub type Stretch = stretch.Stretch
 
@@ -67,7 +70,11 @@ pub fn topology(mesh: Mesh) -> Topology {
 // Spaces the mesh's border around the outline, and puts each inner vertex at a positive weighted
 // average of its neighbors. An even map lets the border slide along the outline, and never has more
 // overall stretch than the plain one.
-pub fn onto(mesh: Mesh, outline: Outline, kind: Kind = :plain) -> FlatMap fails Refusal {
+//
+// On the square, `corners` names the border vertices for (0, 0), (1, 0), (1, 1) and (0, 1), which
+// run counterclockwise as seen from the front. Without it, the package chooses them.
+pub fn onto(mesh: Mesh, outline: Outline, kind: Kind = :plain, corners: Corners? = none) -> FlatMap
+    fails Refusal {
   claim if succeeds {
     every face in mesh.faces { is_upright(result.points(), face) }
   }
@@ -88,12 +95,12 @@ pub fn onto(mesh: Mesh, outline: Outline, kind: Kind = :plain) -> FlatMap fails 
   claim if fails :not_a_disk(counts) { counts == topology(mesh) }
   claim if succeeds { piece_count(mesh.faces) == 1 and is_wound_alike(mesh.faces) }
   claim if fails :mixed_winding(one, other) { disagree(mesh.faces, one, other) }
-  claim succeeds == (chosen_figure(mesh, outline, kind) is not none)
+  claim succeeds == (chosen_figure(mesh, outline, kind, corners) is not none)
   claim if succeeds {
-    identical(some(result.overall_stretch()), chosen_figure(mesh, outline, kind))
+    identical(some(result.overall_stretch()), chosen_figure(mesh, outline, kind, corners))
   }
 
-  draft = Draft.of(mesh, outline)
+  draft = Draft.of(mesh, outline, corners)
   (frame, positions) = (draft.frame, draft.positions)
   points = draft.points(mesh, outline, kind)
   layout = Layout.new(points, mesh.faces, draft.border, outline) catch folded {
@@ -110,12 +117,12 @@ pub fn onto(mesh: Mesh, outline: Outline, kind: Kind = :plain) -> FlatMap fails 
 // The plain map, before it's checked for folds.
 data Draft { frame: Frame, positions: List<Vec3<F64>>, border: List<Int>, plain: List<Vec2<F64>?> }
 
-fn Draft.of(mesh: Mesh, outline: Outline) -> Draft fails Refusal {
+fn Draft.of(mesh: Mesh, outline: Outline, corners: Corners?) -> Draft fails Refusal {
   disk = Disk.of(mesh)
   frame = Frame.around(mesh)
   positions = mesh.vertices.map(vertex => frame.local(vertex))
   if mesh.faces.all(face => face_area(positions, face) == 0.0) { fail :no_area }
-  border = outlines.place_border(disk, positions, mesh.faces, outline)
+  border = outlines.place_border(disk, positions, mesh.faces, outline, corners)
 
   var points: List<Vec2<F64>?> = List.filled(positions.size, none)
   for (vertex, point) in border { points[vertex] = point }
@@ -139,15 +146,20 @@ fn Draft.patch(self, mesh: Mesh, outline: Outline) -> Patch {
 }
 
 // The overall stretch of the points that `onto` chooses, or none if it refuses them.
-spec fn chosen_figure(mesh: Mesh, outline: Outline, kind: Kind) -> F64? {
-  draft = Draft.of(mesh, outline) catch _ { return none }
+spec fn chosen_figure(mesh: Mesh, outline: Outline, kind: Kind, corners: Corners?) -> F64? {
+  draft = Draft.of(mesh, outline, corners) catch _ { return none }
   draft.patch(mesh, outline).figure(draft.points(mesh, outline, kind))
 }
 
 // Asking for an even map never loses a map, or makes its overall stretch worse.
-pub proof fn even_is_no_worse(mesh: Mesh, outline: Outline) {
-  claim if onto(mesh, outline) returns _ and onto(mesh, outline, :even) fails _ { false }
-  claim if onto(mesh, outline) returns plain and onto(mesh, outline, :even) returns even {
+pub proof fn even_is_no_worse(mesh: Mesh, outline: Outline, corners: Corners?) {
+  claim if onto(mesh, outline, :plain, corners) returns _
+      and onto(mesh, outline, :even, corners) fails _ {
+    false
+  }
+
+  claim if onto(mesh, outline, :plain, corners) returns plain
+      and onto(mesh, outline, :even, corners) returns even {
     even.overall_stretch() < plain.overall_stretch()
       or identical(even.overall_stretch(), plain.overall_stretch())
   }

@@ -1,8 +1,11 @@
-// Chooses the four border vertices that go to the square's corners. A place is an index into the
-// border.
+// Chooses the four border vertices that go to the square's corners, or checks the caller's choice.
+// A place is an index into the border.
 import math { pi }
 import ./disk { Disk }
 import ./refusal { Refusal }
+
+// The vertices for (0, 0), (1, 0), (1, 1) and (0, 1).
+pub type Corners = [Int; 4]
 
 // The places between the ends of a chord, if no other chord ends among them. With no corner in an
 // ear, its chord would lie along a side of the square, and the ear would collapse. There's an ear
@@ -40,6 +43,28 @@ pub fn choose(disk: Disk, angles: [F64], turns: [F64]) -> [Int; 4] fails Refusal
   }
 
   best else panic("each ear has a candidate, and there are at least four")
+}
+
+// Returns the places of the vertices that the caller named.
+pub fn locate(named: Corners, disk: Disk, vertex_count: Size) -> [Int; 4] fails Refusal {
+  claim if fails { fails :bad_corners(_) }
+
+  border = disk.border
+  var places = [0; 4]
+  for k, vertex in named {
+    if not (0 <= vertex < vertex_count) { fail :bad_corners(:missing(vertex)) }
+    places[k] = border.find(vertex) else fail :bad_corners(:off_border(vertex))
+    if named[k + 1..].has(vertex) { fail :bad_corners(:repeated(vertex)) }
+  }
+
+  var in_order = copy places
+  in_order.sort_by(place => (place - places[0]).floor_mod(border.size))
+  if in_order != places {
+    [a, b, c, d] = in_order
+    fail :bad_corners(:out_of_order([border[a], border[b], border[c], border[d]]))
+  }
+
+  places
 }
 
 fn reaches_every_ear(ear_count: Size, corners: [Int; 4], ear_at: [Int?]) -> Bool {

@@ -3,7 +3,7 @@ import graph { UnionFind }
 import math { pi, tau }
 import vectors { Vec2, Vec3, vec2 }
 import ./border as borders { is_rotation }
-import ./corners
+import ./corners { Corners }
 import ./disk { Disk }
 import ./measures { corner_angle, edge_length }
 import ./mesh { Face }
@@ -22,20 +22,27 @@ pub fn place_border(
   positions: [Vec3<F64>],
   faces: [Face],
   outline: Outline,
+  named: Corners?,
 ) -> List<(Int, Vec2<F64>)> fails Refusal {
   claim if succeeds { is_rotation(result.map(placed => placed.0), disk.border) }
-  claim if fails { fails :three_vertex_border | :too_many_ears(_) }
+  claim if fails {
+    fails :three_vertex_border | :too_many_ears(_) | :bad_corners(_)
+  }
 
   border = disk.border
   lengths = edge_lengths(border, positions)
   turns = starts(lengths)
-  match outline {
-    :circle => List.filled_by(border.size, place => (border[place], on_circle(turns[place])))
-    :square => around_square(
+  match (outline, named) {
+    (:circle, none) =>
+      List.filled_by(border.size, place => (border[place], on_circle(turns[place])))
+    (:circle, some(_)) => fail :bad_corners(:on_circle)
+    (:square, none) => around_square(
       border,
       lengths,
       corners.choose(disk, angles_at(border, positions, faces), turns),
     )
+    (:square, some(vertices)) =>
+      around_square(border, lengths, corners.locate(vertices, disk, positions.size))
   }
 }
 

@@ -14,6 +14,18 @@ pub type Refusal =
   | too_many_ears(Int)
   // This face came out flipped or collapsed, as happens in the plain map of a very long, thin tube.
   | folded(Int)
+  // The corners that the caller named can't be used.
+  | bad_corners(CornerError)
+
+pub type CornerError =
+  // The circle has no corners.
+  | on_circle
+  // Each of these three holds the first named vertex that's at fault.
+  | missing(Int)
+  | off_border(Int)
+  | repeated(Int)
+  // This holds the same four vertices in the border's order, from the first that was named.
+  | out_of_order([Int; 4])
 
 pub Refusal is Shown {
   fn text(self) -> Text {
@@ -25,6 +37,20 @@ pub Refusal is Shown {
       :too_many_ears(ears) =>
         "the patch has {ears} ears, and the square only fits four (see split_chords)"
       :folded(face) => "face {face} is squeezed too small for flat coordinates to hold"
+      :bad_corners(error) => "{error}"
+    }
+  }
+}
+
+pub CornerError is Shown {
+  fn text(self) -> Text {
+    match self {
+      :on_circle => "the circle has no corners: name none, or use the square"
+      :missing(vertex) => "vertex {vertex} is named as a corner, but doesn't exist"
+      :off_border(vertex) => "vertex {vertex} is named as a corner, but isn't on the border"
+      :repeated(vertex) => "vertex {vertex} is named twice, but can only be on one corner"
+      :out_of_order([a, b, c, d]) =>
+        "the corners have to be named counterclockwise along the border, as in {a}, {b}, {c}, {d}"
     }
   }
 }

@@ -1,51 +1,10 @@
 import flatten { FlatMap, Mesh, Outline }
-import math
-import random
 import vectors { vec2, vec3 }
 import ./plain as textbook { thinnest }
-import ./rules { expect_sound_even, point }
+import ./rules { enclosed_area, even_beside_plain, expect_sound_even, point }
 import ./samples {
-  cells, comb, crumpled_for, head, jagged, mesh_of, piled_up, pyramid, revolved, sheet, tube,
-  without_ears,
-}
-
-// Returns the even map of a patch that has a plain one, once it's been checked against that.
-fn even_beside_plain(mesh: Mesh, outline: Outline) -> FlatMap {
-  (plain, even) = (flatten.onto(mesh, outline), flatten.onto(mesh, outline, :even))
-  expect_sound_even(mesh, even, outline)
-  expect even.overall_stretch() <= plain.overall_stretch()
-  expect even.overall_stretch() < plain.overall_stretch() or even.points() == plain.points()
-  expect even.points().map(flat => flat is none) == plain.points().map(flat => flat is none)
-  expect even.border() == plain.border()
-  for vertex in plain.border() {
-    flat = point(plain, vertex)
-    if flat.map(x => x.round()) == flat { expect point(even, vertex) == flat }
-  }
-
-  expect point(even, even.border()[0]) == point(plain, plain.border()[0])
-  expect enclosed_area(even) >= 0.95 * enclosed_area(plain)
-  even
-}
-
-fn enclosed_area(map: FlatMap) -> F64 {
-  points = map.border().map(vertex => point(map, vertex))
-  math.sum_of_pairs(points, points[1..] + points[..1], (from, to) => from.cross(to) / 2.0)
-}
-
-// The same patch in other units, with its vertices, its faces and their corners in another order.
-fn relisted(mesh: Mesh, seed: u16) -> Mesh {
-  var rng = random.new(seed), places = List.filled_by(mesh.vertices.size, vertex => vertex)
-  rng.shuffle(edit places)
-  unit = 10.0.pow(200.0 * rng.float() - 100.0)
-  var vertices = copy mesh.vertices, faces = copy mesh.faces
-  for vertex, place in places { vertices[place] = mesh.vertices[vertex].scale(unit) }
-  for edit face in faces {
-    k = rng.below(3)
-    face = [places[face[k]], places[face[(k + 1) % 3]], places[face[(k + 2) % 3]]]
-  }
-
-  rng.shuffle(edit faces)
-  mesh_of(vertices, faces)
+  cells, comb, crumpled_for, head, jagged, mesh_of, piled_up, pyramid, relisted, revolved, sheet,
+  tube, without_ears,
 }
 
 test "a pyramid and a rectangle are no worse, with the same corners" {

@@ -1,5 +1,5 @@
 // What has to be true of any map, worked out from the mesh and without the package's help.
-import flatten { FlatMap, Mesh, Outline }
+import flatten { Corners, FlatMap, Mesh, Outline }
 import math { tau }
 import vectors { Vec2, Vec3, vec2 }
 
@@ -51,6 +51,30 @@ pub fn expect_sound_even(mesh: Mesh, map: FlatMap, outline: Outline) {
       expect sides.any(side => side > 0.0) and sides.any(side => side < 0.0)
     }
   }
+}
+
+// Returns the even map of a patch that has a plain one, once it's been checked against that.
+pub fn even_beside_plain(mesh: Mesh, outline: Outline, corners: Corners? = none) -> FlatMap {
+  plain = flatten.onto(mesh, outline, :plain, corners)
+  even = flatten.onto(mesh, outline, :even, corners)
+  expect_sound_even(mesh, even, outline)
+  expect even.overall_stretch() <= plain.overall_stretch()
+  expect even.overall_stretch() < plain.overall_stretch() or even.points() == plain.points()
+  expect even.points().map(flat => flat is none) == plain.points().map(flat => flat is none)
+  expect even.border() == plain.border()
+  for vertex in plain.border() {
+    flat = point(plain, vertex)
+    if flat.map(x => x.round()) == flat { expect point(even, vertex) == flat }
+  }
+
+  expect point(even, even.border()[0]) == point(plain, plain.border()[0])
+  expect enclosed_area(even) >= 0.95 * enclosed_area(plain)
+  even
+}
+
+pub fn enclosed_area(map: FlatMap) -> F64 {
+  points = map.border().map(vertex => point(map, vertex))
+  math.sum_of_pairs(points, points[1..] + points[..1], (from, to) => from.cross(to) / 2.0)
 }
 
 // For a plain map.

@@ -159,3 +159,20 @@ pub fn without_ears(mesh: Mesh) -> Mesh {
   split = flatten.split_chords(mesh) catch e { panic("a sample isn't a disk: {e}") }
   split.mesh
 }
+
+// The same patch in other units, with its vertices, its faces and their corners in another order.
+// The units differ by up to `decades` powers of ten.
+pub fn relisted(mesh: Mesh, seed: u16, decades: F64 = 100.0) -> Mesh {
+  var rng = random.new(seed), places = List.filled_by(mesh.vertices.size, vertex => vertex)
+  rng.shuffle(edit places)
+  unit = 10.0.pow(2.0 * decades * rng.float() - decades)
+  var vertices = copy mesh.vertices, faces = copy mesh.faces
+  for vertex, place in places { vertices[place] = mesh.vertices[vertex].scale(unit) }
+  for edit face in faces {
+    k = rng.below(3)
+    face = [places[face[k]], places[face[(k + 1) % 3]], places[face[(k + 2) % 3]]]
+  }
+
+  rng.shuffle(edit faces)
+  mesh_of(vertices, faces)
+}

@@ -1,0 +1,206 @@
+// Maps whose corners the caller names.
+import flatten { Corners, FlatMap, Kind, Mesh, Outline, Topology }
+import vectors { Vec2, vec2, vec3 }
+import ./rules { even_beside_plain, expect_sound, point }
+import ./samples {
+  cells, comb, crumpled_for, head, joined, mesh_of, pyramid, relisted, revolved, sheet,
+  without_ears,
+}
+
+// The mesh as it is for order 0, and otherwise shuffled, with the same positions.
+fn in_order(order: u16, mesh: Mesh) -> Mesh {
+  if order == 0 { mesh } else { relisted(mesh, order, decades: 0.0) }
+}
+
+fn four(vertices: [Int]) -> Corners {
+  [a, b, c, d] = vertices else panic("there are four corners")
+  [a, b, c, d]
+}
+
+fn vertex_at(mesh: Mesh, x: Int, y: Int) -> Int {
+  mesh.vertices.find(vec3(F64(x), F64(y), 0.0)) else panic("no vertex is at {x}, {y}")
+}
+
+fn corners_at(mesh: Mesh, positions: [(Int, Int)]) -> Corners {
+  four(positions.map(((x, y)) => vertex_at(mesh, x, y)))
+}
+
+// The vertices that are exactly on the square's corners.
+fn corners_of(map: FlatMap) -> Corners {
+  four([vec2(0.0, 0.0), vec2(1.0, 0.0), vec2(1.0, 1.0), vec2(0.0, 1.0)].map(corner => {
+    map.points().find(corner) else panic("no vertex is on {corner}")
+  }))
+}
+
+fn is_at(map: FlatMap, vertex: Int, x: F64, y: F64) -> Bool {
+  (point(map, vertex) - vec2(x, y)).length() < 1e-9
+}
+
+fn label() -> Mesh { cells(16, 4, (_, _) => true) }
+
+// Vertex 0 is the center, 1 to 6 are the border, and no face uses 7.
+fn hexagon() -> Mesh {
+  wheel = revolved(6, 1, ring => (ring, 0.0))
+  mesh_of(wheel.vertices + [vec3(2.0, 2.0, 0.0)], wheel.faces)
+}
+
+// The index in a shuffled hexagon of one of the original's vertices.
+fn moved(mesh: Mesh, vertex: Int) -> Int {
+  mesh.vertices.find(hexagon().vertices[vertex]) else panic("it's the same hexagon")
+}
+
+fn all_moved(mesh: Mesh, named: Corners) -> Corners {
+  four(named.map(vertex => moved(mesh, vertex)))
+}
+
+test "a label is upright, however it's listed" (order: u16) {
+  mesh = in_order(order, label())
+  named = corners_at(mesh, [(0, 0), (16, 0), (16, 4), (0, 4)])
+  map = flatten.onto(mesh, :square, corners: named)
+  expect corners_of(map) == named
+  for vertex, position in mesh.vertices {
+    expect is_at(map, vertex, position.x / 16.0, position.y / 4.0)
+  }
+
+  expect map.overall_stretch().to_fixed(5) == "1.45774"
+}
+
+test "a label is turned, however it's listed" (order: u16) {
+  mesh = in_order(order, label())
+  named = corners_at(mesh, [(16, 0), (16, 4), (0, 4), (0, 0)])
+  map = flatten.onto(mesh, :square, corners: named)
+  expect corners_of(map) == named
+  for vertex, position in mesh.vertices {
+    expect is_at(map, vertex, position.y / 4.0, 1.0 - position.x / 16.0)
+  }
+
+  expect map.border()[..2] == [vertex_at(mesh, 16, 0), vertex_at(mesh, 16, 1)]
+  expect map.to_surface(vec2(0.25, 0.25)) is some(spot)
+    and (spot.position - vec3(12.0, 1.0, 0.0)).length() < 1e-9
+}
+
+test "a hexagon's sides are spaced by length" (order: u16) {
+  mesh = in_order(order, hexagon())
+  named = all_moved(mesh, [1, 2, 4, 5])
+  map = flatten.onto(mesh, :square, corners: named)
+  expect corners_of(map) == named
+  expect is_at(map, moved(mesh, 3), 1.0, 0.5)
+  expect is_at(map, moved(mesh, 6), 0.0, 0.5)
+  expect is_at(map, moved(mesh, 0), 0.5, 0.5)
+}
+
+test "its corners needn't be evenly spread" (order: u16) {
+  mesh = in_order(order, hexagon())
+  named = all_moved(mesh, [1, 2, 3, 4])
+  map = flatten.onto(mesh, :square, corners: named)
+  expect corners_of(map) == named
+  expect is_at(map, moved(mesh, 5), 0.0, 2.0 / 3.0)
+  expect is_at(map, moved(mesh, 6), 0.0, 1.0 / 3.0)
+  expect is_at(map, moved(mesh, 0), 1.0 / 3.0, 0.5)
+  expect map.overall_stretch().to_fixed(5) == "1.56295"
+  expect even_beside_plain(mesh, :square, named).overall_stretch() <= 1.35
+}
+
+test "the short comb reaches 2.7 with named corners" (order: u16) {
+  mesh = without_ears(in_order(order, comb(10)))
+  named = corners_at(mesh, [(0, 12), (22, 12), (14, 12), (8, 12)])
+  map = even_beside_plain(mesh, :square, named)
+  expect corners_of(map) == named
+  expect map.overall_stretch() <= 2.7
+}
+
+fn expect_same_when_named(mesh: Mesh, kind: Kind) {
+  chosen = flatten.onto(mesh, :square, kind)
+  named = flatten.onto(mesh, :square, kind, corners_of(chosen))
+  expect named.points() == chosen.points()
+  expect named.border() == chosen.border()
+  expect named.stretches() == chosen.stretches()
+}
+
+test "naming the package's own choice gives exactly its map" {
+  expect_same_when_named(in_order(each(0, 1, 2), each(pyramid(), head())), each(Kind.all))
+}
+
+test "it does on a crumpled disk too" (seed: u16, steps: u8, kind: Kind) {
+  expect_same_when_named(crumpled_for(:square, seed, steps % 50), kind)
+}
+
+test "a slip is refused with the vertex that's at fault" (order: u16, kind: Kind) {
+  mesh = in_order(order, hexagon())
+  at = List.filled_by(8, vertex => moved(mesh, vertex))
+  expect flatten.onto(mesh, :square, kind, [at[1], at[2], at[0], at[5]]) fails :bad_corners(
+    :off_border(vertex)
+  ) and vertex == at[0]
+  expect flatten.onto(mesh, :square, kind, [at[1], at[2], at[4], at[7]]) fails :bad_corners(
+    :off_border(vertex)
+  ) and vertex == at[7]
+  expect flatten.onto(mesh, :square, kind, [at[1], at[2], at[2], at[5]]) fails :bad_corners(
+    :repeated(vertex)
+  ) and vertex == at[2]
+  expect flatten.onto(mesh, :square, kind, [at[1], 8, at[0], at[5]]) fails :bad_corners(:missing(8))
+  expect flatten.onto(mesh, :square, kind, [-1, at[2], at[4], at[5]]) fails :bad_corners(
+    :missing(-1)
+  )
+}
+
+fn answer(mesh: Mesh, named: Corners, outline: Outline = :square) -> Text {
+  _ = flatten.onto(mesh, outline, corners: named) catch e { return "{e}" }
+  "flattened"
+}
+
+test "of several slips, the earliest in the list is reported" {
+  expect answer(hexagon(), [1, 8, 0, 5]) == "vertex 8 is named as a corner, but doesn't exist"
+  expect answer(hexagon(), each([1, 0, 8, 5], [0, 0, 2, 2], [5, 4, 3, 0]))
+    == "vertex 0 is named as a corner, but isn't on the border"
+  expect answer(hexagon(), each([2, 2, 8, 0], [2, 1, 1, 2], [2, 0, 2, 5]))
+    == "vertex 2 is named twice, but can only be on one corner"
+}
+
+test "a border of three vertices can't be named without a slip" {
+  triangle = joined([[0, 1, 2]])
+  expect flatten.onto(triangle, :square, corners: [0, 1, 2, 3]) fails :bad_corners(:missing(3))
+  expect flatten.onto(triangle, :square, corners: [0, 1, 2, 2]) fails :bad_corners(:repeated(2))
+}
+
+test "corners that run clockwise or cross are refused, with the order that would do" {
+  named = each([4, 2, 1, 5], [4, 2, 5, 1], [4, 1, 2, 5], [4, 1, 5, 2], [4, 5, 2, 1])
+  expect answer(hexagon(), named)
+    == "the corners have to be named counterclockwise along the border, as in 4, 5, 1, 2"
+  expect answer(hexagon(), [4, 5, 1, 2]) == "flattened"
+}
+
+test "the faces say which way is counterclockwise" {
+  back = mesh_of(hexagon().vertices, hexagon().faces.map(([a, b, c]) => [c, b, a]))
+  kind = each(Kind.all)
+  expect corners_of(flatten.onto(back, :square, kind, [4, 2, 1, 5])) == [4, 2, 1, 5]
+  expect flatten.onto(back, :square, kind, [4, 5, 1, 2]) fails :bad_corners(:out_of_order([
+    4, 2, 1, 5,
+  ]))
+}
+
+test "corners are refused on the circle" {
+  expect answer(hexagon(), each([1, 2, 4, 5], [99; 4]), :circle)
+    == "the circle has no corners: name none, or use the square"
+}
+
+test "a fault in the mesh is reported whatever is named" (
+  order: u16,
+  outline: Outline,
+  kind: Kind,
+) {
+  ring = in_order(order, cells(3, 3, (x, y) => (x, y) != (1, 1)))
+  for named in [corners_at(ring, [(0, 0), (3, 0), (3, 3), (0, 3)]), [99; 4], [0, 1, 3, 2]] {
+    expect flatten.onto(ring, outline, kind, named) fails :not_a_disk(counts)
+      and counts == Topology { pieces: 1, borders: 2, handles: 0 }
+    expect flatten.onto(joined([[0, 1, 2], [0, 3, 2]]), outline, kind, named) fails :mixed_winding(
+      0,
+      1,
+    )
+    expect flatten.onto(
+      sheet(1, 1, (x, _) => vec3(x, 0.0, 0.0)),
+      outline,
+      kind,
+      named,
+    ) fails :no_area
+  }
+}
