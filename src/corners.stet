@@ -19,7 +19,6 @@ pub fn choose(disk: Disk, angles: [F64], turns: [F64]) -> [Int; 4] fails Refusal
 
   if disk.border.size < 4 { fail :three_vertex_border }
   ears = find_ears(disk)
-  if ears.size > 4 { fail :too_many_ears(ears.size) }
 
   var ear_at: List<Int?> = List.filled(angles.size, none)
   for number, ear in ears {
@@ -47,7 +46,7 @@ pub fn choose(disk: Disk, angles: [F64], turns: [F64]) -> [Int; 4] fails Refusal
 
 // Returns the places of the vertices that the caller named.
 pub fn locate(named: Corners, disk: Disk, vertex_count: Size) -> [Int; 4] fails Refusal {
-  claim if fails { fails :bad_corners(_) }
+  claim if fails { fails :bad_corners(_) | :too_many_ears(_) }
 
   border = disk.border
   var places = [0; 4]
@@ -64,6 +63,12 @@ pub fn locate(named: Corners, disk: Disk, vertex_count: Size) -> [Int; 4] fails 
     fail :bad_corners(:out_of_order([border[a], border[b], border[c], border[d]]))
   }
 
+  for ear in find_ears(disk) {
+    if ear.any(place => places.has(place)) { continue }
+    (from, to) = ((ear[0] - 1).floor_mod(border.size), (ear[0] + ear.size) % border.size)
+    fail :bad_corners(:missed_ear(border[from], border[to]))
+  }
+
   places
 }
 
@@ -75,7 +80,8 @@ fn reaches_every_ear(ear_count: Size, corners: [Int; 4], ear_at: [Int?]) -> Bool
   true
 }
 
-fn find_ears(disk: Disk) -> List<Ear> {
+// Fails if there are more than the square has corners for.
+fn find_ears(disk: Disk) -> List<Ear> fails Refusal {
   size = disk.border.size
   chords = Set.of(disk.chords().flat_map(((a, b)) => [(a, b), (b, a)]))
   var ends = chords.map(((a, _)) => a).sorted(), ears = List<Ear>()
@@ -87,6 +93,7 @@ fn find_ears(disk: Disk) -> List<Ear> {
     }
   }
 
+  if ears.size > 4 { fail :too_many_ears(ears.size) }
   ears
 }
 

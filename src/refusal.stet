@@ -26,6 +26,9 @@ pub type CornerError =
   | repeated(Int)
   // This holds the same four vertices in the border's order, from the first that was named.
   | out_of_order([Int; 4])
+  // An inner edge joins these two border vertices, and no corner comes after the first and before
+  // the second. The ear between them would collapse onto a side of the square.
+  | missed_ear(Int, Int)
 
 pub Refusal is Shown {
   fn text(self) -> Text {
@@ -51,6 +54,7 @@ pub CornerError is Shown {
       :repeated(vertex) => "vertex {vertex} is named twice, but can only be on one corner"
       :out_of_order([a, b, c, d]) =>
         "the corners have to be named counterclockwise along the border, as in {a}, {b}, {c}, {d}"
+      :missed_ear(from, to) => "the ear between vertices {from} and {to} needs a corner: name one there, or use split_chords"
     }
   }
 }

@@ -1,10 +1,12 @@
 // Maps whose corners the caller names.
 import flatten { Corners, FlatMap, Kind, Mesh, Outline, Topology }
+import random
 import vectors { Vec2, vec2, vec3 }
-import ./rules { even_beside_plain, expect_sound, point }
+import ./plain { plain_circle }
+import ./rules { even_beside_plain, expect_sound, expect_sound_even, point }
 import ./samples {
-  cells, comb, crumpled_for, head, joined, mesh_of, pyramid, relisted, revolved, sheet,
-  without_ears,
+  cells, comb, crumpled, crumpled_for, head, joined, mesh_of, piled_up, pyramid, relisted, revolved,
+  sheet, star, without_ears,
 }
 
 // The mesh as it is for order 0, and otherwise shuffled, with the same positions.
@@ -203,4 +205,125 @@ test "a fault in the mesh is reported whatever is named" (
       named,
     ) fails :no_area
   }
+}
+
+test "an ear with no corner is refused, until the chords are split" {
+  // The ear at (16, 0) is cut off by the edge from vertex 15 to 33. A corner at its end won't do.
+  named = each([0, 15, 84, 68], [0, 33, 84, 68], [0, 15, 33, 68], [0, 8, 84, 68])
+  kind = each(Kind.all)
+  expect flatten.onto(label(), :square, kind, named) fails :bad_corners(:missed_ear(15, 33))
+  expect answer(label(), named)
+    == "the ear between vertices 15 and 33 needs a corner: name one there, or use split_chords"
+  expect corners_of(flatten.onto(without_ears(label()), :square, kind, named)) == named
+}
+
+test "over four ears are refused as such, since no other corners would do" {
+  named = corners_at(comb(10), [(0, 12), (22, 12), (14, 12), (8, 12)])
+  expect flatten.onto(comb(10), :square, each(Kind.all), named) fails :too_many_ears(7)
+}
+
+// Four different border vertices in order, from any start.
+fn any_corners(border: [Int], seed: u16) -> Corners {
+  var rng = random.new(seed), places = List.filled_by(border.size, place => place)
+  rng.shuffle(edit places)
+  start = rng.below(border.size)
+  four(places[..4].sorted().map(place => border[(start + place) % border.size]))
+}
+
+fn expect_both_maps(mesh: Mesh, named: Corners) {
+  map = flatten.onto(mesh, :square, corners: named)
+  expect_sound(mesh, map, :square)
+  expect corners_of(map) == named and map.border()[0] == named[0]
+  expect corners_of(even_beside_plain(mesh, :square, named)) == named
+}
+
+// The inner edges whose two ends would be on the same side of the square, in both directions.
+fn edges_along_sides(mesh: Mesh, border: [Int], named: Corners) -> List<(Int, Int)> {
+  edges = mesh.faces.flat_map(([a, b, c]) => [(a, b), (b, c), (c, a)])
+  var found = List<(Int, Int)>(), side = List<Int>()
+  for vertex in border + border {
+    side.push(vertex)
+    if not named.has(vertex) { continue }
+    found.extend(edges.filter(((a, b)) => side.has(a) and side.has(b) and edges.has((b, a))))
+    side = [vertex]
+  }
+
+  found
+}
+
+test "corners in order are refused just if an inner edge would lie along a side" (
+  seed: u16,
+  steps: u8,
+  odds: u8,
+  choice: u16,
+) {
+  mesh = crumpled(seed, steps % 30, odds % 3)
+  border = plain_circle(mesh).keys()
+  if border.size < 4 { return }
+  named = any_corners(border, choice)
+  collapsed = edges_along_sides(mesh, border, named)
+  if collapsed.is_empty() {
+    expect_both_maps(mesh, named)
+    return
+  }
+
+  _ = flatten.onto(mesh, :square) catch :too_many_ears(count) {
+    expect flatten.onto(mesh, :square, corners: named) fails :too_many_ears(same) and same == count
+    return
+  }
+
+  expect flatten.onto(mesh, :square, corners: named) fails :bad_corners(:missed_ear(from, to))
+    and collapsed.has((from, to))
+}
+
+test "any corners in order will do once the chords are split" (seed: u16, steps: u8, choice: u16) {
+  mesh = crumpled_for(:square, seed, steps % 50)
+  expect_both_maps(mesh, any_corners(plain_circle(mesh).keys(), choice))
+}
+
+test "they will even if a side has no length" {
+  wedge = without_ears(sheet(4, 4, (x, y) => vec3(x * y, y, 0.0)))
+  expect_both_maps(wedge, each([0, 4, 24, 20], [0, 1, 2, 3]))
+}
+
+fn expect_even_map(mesh: Mesh, named: Corners) {
+  map = flatten.onto(mesh, :square, :even, named)
+  expect_sound_even(mesh, map, :square)
+  expect corners_of(map) == named
+}
+
+test "corners at one end of a long strip fold its plain map, and an even map keeps them" {
+  mesh = without_ears(cells(60, 3, (_, _) => true))
+  named = corners_at(mesh, [(0, 3), (0, 2), (0, 1), (0, 0)])
+  expect flatten.onto(mesh, :square, corners: named) fails :folded(_)
+  expect_even_map(mesh, named)
+}
+
+test "a pile of vertices along one side can fold it too" {
+  // Three weights of a millionth in a row put vertex 26 just 5e-18 from the side, in an exact
+  // solve.
+  var picks = [u8(0); 25]
+  (picks[7], picks[13], picks[15], picks[16]) = (1, 1, 3, 1)
+  (mesh, named) = (without_ears(piled_up(picks)), [14, 19, 1, 2])
+  expect flatten.onto(mesh, :square, corners: named) fails :folded(28)
+  expect_even_map(mesh, named)
+}
+
+test "a patch whose vertices pile up gets its corners, if only in an even map" (
+  picks: [u8; 25],
+  choice: u16,
+) {
+  mesh = without_ears(piled_up(picks))
+  named = any_corners(plain_circle(mesh).keys(), choice)
+  _ = flatten.onto(mesh, :square, corners: named) catch e {
+    match e {
+      :folded(_) => expect_even_map(mesh, named)
+      :no_area => expect flatten.onto(mesh, :square) fails :no_area
+      else => fail e
+    }
+
+    return
+  }
+
+  expect_both_maps(mesh, named)
 }
