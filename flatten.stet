@@ -5,7 +5,7 @@ pub module
 import vectors { Vec2, Vec3 }
 import ./src/averages
 import ./src/border as borders { is_border_of }
-import ./src/corners as square_corners
+import ./src/corners as square_corners { are_placed }
 import ./src/disk { Disk, disagree, is_wound_alike }
 import ./src/edges { Edges, are_branching_edges }
 import ./src/even { Patch }
@@ -87,6 +87,14 @@ pub fn onto(mesh: Mesh, outline: Outline, kind: Kind = :plain, corners: Corners?
     }
   }
 
+  claim if succeeds and corners is some([a, b, c, d]) {
+    result.points()[a] == Vec2 { x: 0.0, y: 0.0 }
+      and result.points()[b] == Vec2 { x: 1.0, y: 0.0 }
+      and result.points()[c] == Vec2 { x: 1.0, y: 1.0 }
+      and result.points()[d] == Vec2 { x: 0.0, y: 1.0 }
+  }
+
+  claim if succeeds and corners is some(named) { result.border()[0] == named[0] }
   claim if succeeds { is_border_of(mesh.faces, result.border()) }
   claim if succeeds { follows_outline(result.points(), result.border(), outline) }
   claim if succeeds { goes_once_around(result.points(), result.border()) }
@@ -103,6 +111,10 @@ pub fn onto(mesh: Mesh, outline: Outline, kind: Kind = :plain, corners: Corners?
   draft = Draft.of(mesh, outline, corners)
   (frame, positions) = (draft.frame, draft.positions)
   points = draft.points(mesh, outline, kind)
+  if corners is some(named) and not are_placed(named, points) {
+    panic("a named vertex stays on its corner")
+  }
+
   layout = Layout.new(points, mesh.faces, draft.border, outline) catch folded {
     fail :folded(folded.face)
   }

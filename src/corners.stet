@@ -1,6 +1,7 @@
 // Chooses the four border vertices that go to the square's corners, or checks the caller's choice.
 // A place is an index into the border.
 import math { pi }
+import vectors { Vec2, vec2 }
 import ./disk { Disk }
 import ./refusal { Refusal }
 
@@ -46,6 +47,10 @@ pub fn choose(disk: Disk, angles: [F64], turns: [F64]) -> [Int; 4] fails Refusal
 
 // Returns the places of the vertices that the caller named.
 pub fn locate(named: Corners, disk: Disk, vertex_count: Size) -> [Int; 4] fails Refusal {
+  claim if succeeds {
+    every k in 0..4 { disk.border.get(result[k]) == named[k] }
+  }
+
   claim if fails { fails :bad_corners(_) | :too_many_ears(_) }
 
   border = disk.border
@@ -70,6 +75,14 @@ pub fn locate(named: Corners, disk: Disk, vertex_count: Size) -> [Int; 4] fails 
   }
 
   places
+}
+
+pub fn are_placed(named: Corners, points: [Vec2<F64>?]) -> Bool {
+  [a, b, c, d] = named
+  points[a] == vec2(0.0, 0.0)
+    and points[b] == vec2(1.0, 0.0)
+    and points[c] == vec2(1.0, 1.0)
+    and points[d] == vec2(0.0, 1.0)
 }
 
 fn reaches_every_ear(ear_count: Size, corners: [Int; 4], ear_at: [Int?]) -> Bool {

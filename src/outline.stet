@@ -25,6 +25,7 @@ pub fn place_border(
   named: Corners?,
 ) -> List<(Int, Vec2<F64>)> fails Refusal {
   claim if succeeds { is_rotation(result.map(placed => placed.0), disk.border) }
+  claim if succeeds and named is some(vertices) { result[0].0 == vertices[0] }
   claim if fails {
     fails :three_vertex_border | :too_many_ears(_) | :bad_corners(_)
   }
@@ -49,6 +50,7 @@ pub fn place_border(
 // Each side is spaced on its own, so that a vertex lands on each corner and the square is filled.
 fn around_square(border: [Int], lengths: [F64], corner_places: [Int; 4]) -> List<(Int, Vec2<F64>)> {
   claim is_rotation(result.map(placed => placed.0), border)
+  claim if corner_places[0] < border.size { result[0].0 == border[corner_places[0]] }
 
   var points = List<Vec2<F64>>()
   for side, first in corner_places {
