@@ -5,7 +5,7 @@ pub module
 import vectors { Vec2, Vec3 }
 import ./src/averages
 import ./src/border as borders { is_border_of }
-import ./src/corners as square_corners { are_placed }
+import ./src/corners as square_corners { are_placed, first_slip }
 import ./src/disk { Disk, disagree, is_wound_alike }
 import ./src/edges { Edges, are_branching_edges }
 import ./src/even { Patch }
@@ -103,6 +103,15 @@ pub fn onto(mesh: Mesh, outline: Outline, kind: Kind = :plain, corners: Corners?
   claim if fails :not_a_disk(counts) { counts == topology(mesh) }
   claim if succeeds { piece_count(mesh.faces) == 1 and is_wound_alike(mesh.faces) }
   claim if fails :mixed_winding(one, other) { disagree(mesh.faces, one, other) }
+  claim if corners is none { never fails :bad_corners(_) }
+  claim if outline is :square and corners is some(named) and Disk.of(mesh) returns disk {
+    if first_slip(named, disk.border, mesh.vertices.size) is some(slip) {
+      (fails :no_area) or (fails :bad_corners(error) and error == slip)
+    } else {
+      never fails :bad_corners(:missing(_) | :off_border(_) | :repeated(_))
+    }
+  }
+
   claim succeeds == (chosen_figure(mesh, outline, kind, corners) is not none)
   claim if succeeds {
     identical(some(result.overall_stretch()), chosen_figure(mesh, outline, kind, corners))
@@ -174,6 +183,14 @@ pub proof fn even_is_no_worse(mesh: Mesh, outline: Outline, corners: Corners?) {
       and onto(mesh, outline, :even, corners) returns even {
     even.overall_stretch() < plain.overall_stretch()
       or identical(even.overall_stretch(), plain.overall_stretch())
+  }
+}
+
+// A fault in the mesh gets the same refusal whatever is named.
+pub proof fn mesh_faults_come_first(mesh: Mesh, outline: Outline, kind: Kind, corners: Corners) {
+  claim if onto(mesh, outline, kind) fails fault
+      and fault is :not_a_disk(_) | :mixed_winding(_, _) | :no_area {
+    onto(mesh, outline, kind, corners) fails same and same == fault
   }
 }
 

@@ -3,7 +3,7 @@
 import math { pi }
 import vectors { Vec2, vec2 }
 import ./disk { Disk }
-import ./refusal { Refusal }
+import ./refusal { CornerError, Refusal }
 
 // The vertices for (0, 0), (1, 0), (1, 1) and (0, 1).
 pub type Corners = [Int; 4]
@@ -52,6 +52,11 @@ pub fn locate(named: Corners, disk: Disk, vertex_count: Size) -> [Int; 4] fails 
   }
 
   claim if fails { fails :bad_corners(_) | :too_many_ears(_) }
+  claim if first_slip(named, disk.border, vertex_count) is some(first) {
+    fails :bad_corners(error) and error == first
+  } else {
+    never fails :bad_corners(:missing(_) | :off_border(_) | :repeated(_))
+  }
 
   border = disk.border
   var places = [0; 4]
@@ -138,4 +143,19 @@ fn cost(corners: [Int; 4], angles: [F64], turns: [F64]) -> F64 {
   }
 
   total
+}
+
+// What's wrong with the first named vertex that doesn't exist, isn't on the border or is named
+// twice.
+pub spec fn first_slip(named: Corners, border: [Int], vertex_count: Int) -> CornerError? {
+  slip(named[0], named, border, vertex_count)
+    else slip(named[1], named, border, vertex_count)
+    else slip(named[2], named, border, vertex_count)
+    else slip(named[3], named, border, vertex_count)
+}
+
+spec fn slip(vertex: Int, named: Corners, border: [Int], vertex_count: Int) -> CornerError? {
+  if vertex < 0 or vertex >= vertex_count { return :missing(vertex) }
+  if not border.has(vertex) { return :off_border(vertex) }
+  if named.count(other => other == vertex) > 1 { :repeated(vertex) } else { none }
 }

@@ -3,7 +3,7 @@ import graph { UnionFind }
 import math { pi, tau }
 import vectors { Vec2, Vec3, vec2 }
 import ./border as borders { is_rotation }
-import ./corners { Corners }
+import ./corners { Corners, first_slip }
 import ./disk { Disk }
 import ./measures { corner_angle, edge_length }
 import ./mesh { Face }
@@ -28,6 +28,14 @@ pub fn place_border(
   claim if succeeds and named is some(vertices) { result[0].0 == vertices[0] }
   claim if fails {
     fails :three_vertex_border | :too_many_ears(_) | :bad_corners(_)
+  }
+
+  claim if outline is :square and named is some(vertices) {
+    if first_slip(vertices, disk.border, positions.size) is some(slip) {
+      fails :bad_corners(error) and error == slip
+    } else {
+      never fails :bad_corners(:missing(_) | :off_border(_) | :repeated(_))
+    }
   }
 
   border = disk.border
