@@ -1,9 +1,9 @@
 // Flattens large patches of several shapes, checks the lookups on them, and prints the times. The
 // argument is the number of vertices, for all but the head and the sock.
-import flatten { Face, Kind, Mesh, Outline }
+import flatten { Corners, Face, Kind, Mesh, Outline }
 import math { tau }
 import random
-import vectors { vec3 }
+import vectors { vec2, vec3 }
 
 // Rolling hills on a grid, with its vertices nudged and its diagonals drawn at random.
 fn hills(columns: Size, rows: Size) -> Mesh {
@@ -84,12 +84,19 @@ fn check(
   outline: Outline,
   kind: Kind = :plain,
   limit: F64 = F64.infinity(),
+  corners: Corners? = none,
 ) {
   start = Clock.monotonic()
-  map = flatten.onto(mesh, outline, kind)
+  map = flatten.onto(mesh, outline, kind, corners)
   flattened = Clock.monotonic()
   figure = map.overall_stretch()
   if not (figure <= limit) { panic("the {name} has an overall stretch of {figure}") }
+  if corners is some(named) {
+    for k, corner in [vec2(0.0, 0.0), vec2(1.0, 0.0), vec2(1.0, 1.0), vec2(0.0, 1.0)] {
+      if map.points()[named[k]] != corner { panic("the {name} has lost corner {k}") }
+    }
+  }
+
   for i in 0..1000 {
     face = i * mesh.faces.size / 1000
     [a, b, c] = map.triangle(face)
@@ -129,6 +136,17 @@ fn check_even_maps() {
   check("sock", revolved(16, 1920, ring => (min(ring, 1.0), ring / 2.0)), :circle, :even, 20.0)
 }
 
+fn check_named_corners(size: Size) {
+  // The hills are upside down, and all but three edges of the cone's border share one side.
+  (width, spokes) = (size.isqrt(), size / 2)
+  turned = [width * width - 1, width * (width - 1), 0, width - 1]
+  bunched = [spokes + 1, spokes + 2, spokes + 3, spokes + 4]
+  for kind in Kind.all {
+    check("turned hills", hills(width, width), :square, kind, corners: turned)
+    check("lopsided cone", cone(spokes), :square, kind, corners: bunched)
+  }
+}
+
 fn main() {
   size = (Env.args().first()?.to_int() else 40_000)
   check("hills", hills(size.isqrt(), size.isqrt()), :circle)
@@ -138,4 +156,5 @@ fn main() {
   check("studs", studs((size / 32).isqrt()), :square)
   check("cone", cone(size / 2), :square, :even)
   check_even_maps()
+  check_named_corners(size)
 }
