@@ -36,3 +36,46 @@ A 120-digit solve with the same weights gives the second row a face of area 1e-1
 - **Close rings spoil a plain map much sooner than "30 to 35 radii, sooner if it's finely meshed" suggests.** With 16 spokes, a cup 2 radii deep has an overall stretch of 1.9 with 5 rows of faces, and 883 with 100. One 3 radii deep is refused with 1,000 rows. README's sphere to 150° has 5,886 with 100 rings. Lathed shapes are often meshed like this. Should the plain map cope, or should README.md send them to the even one?
 - **A plain map succeeds however stretched it is.** Figures up to 1e12 came back as ordinary maps, and only a caller who reads `overall_stretch()` learns that the texture is lost. Should the README's examples check it?
 - **Named corners that leave a long end without one can fold a plain map.** On 100 by 2 cells, split, naming (1, 0), (1, 2), (0, 2) and (0, 0) is refused. Naming (90, 0), (90, 2), (0, 2) and (0, 0) gives 3 million, against 4.6 for the even map. The message names a face, and doesn't suggest other corners or the even map.
+
+## 2027-01-08, a second look (f3c4391)
+Two more bugs, both on a flat label with vertices that nearly coincide, as a cut or a stitched seam can leave them. The code hasn't changed, so the two above still stand.
+
+### What I tried
+All through a separate program that added the package with `stet add`.
+
+- Flat rectangles whose map is known, with doubled columns, doubled vertices and T-junctions, at gaps from 0.01 down to 0.
+- The counts of 2,000 surfaces of random voxels, with holes, pinches, branching edges and repeated faces. All agreed with a count of my own.
+- `split_chords` on 1,000 random polygons. Each face's parts add up to it exactly, and splitting twice changes nothing.
+- Both maps of 4,000 small patches whose coordinates mix sizes from 1e-322 to 1e307. There was no panic, no NaN and no lost lookup.
+- Both maps in over 200 cases, such as coiled, twisted and branching tubes, narrow necks, unmerged poles, graded grids, terrain with no-data heights and a border of 1.2 million vertices. No even map was refused. The slowest took 39 s, for 354,294 faces made by cutting each in three, 11 times over.
+- The edge of `within`, the time of lookups off the surface, eight tasks that share a map, README's examples and the demo.
+
+In both bugs, the label is a grid at z = 0. Its vertices are listed row by row from (0, 0), and its cells are cut as in TICKET.md.
+
+### Bug 1: a hairline column of faces warps the picture on a flat label
+**Input.** A label of 16 by 4, with columns at x = 0, 1, 1.000001 and 16, and rows at y = 0, 1, 2, 3 and 4. Call `onto(label, :square, corners: [0, 3, 19, 16])`. Naming no corners gives the same.
+
+**The right answer** has each vertex (x, y) at (x / 16, y / 4), to within a few millionths. So (1, 2) is at (0.0625, 0.5), and the overall stretch is 1.458. This is the surface of the ticket's first case, every face has some area, and README.md says to choose the plain map "where a pattern has to keep its shape". tests/square.tests also says that "a rectangle with a repeated column of vertices is just scaled too", but only tries even spacing.
+
+**What it did.** It put (1, 2) at (0.404, 0.5), with no warning. Along the middle row, 40% of the picture is squeezed into the label's first sixteenth, and the picture's center is painted at x = 3.4 and not 8. The even map doesn't cure it.
+
+| The third column's x | Where the plain map puts (1, 2) | Plain figure | Even figure |
+|-|-|-|-|
+| 1.0001 | (0.0625, 0.5), which is right | 1.458 | 1.458 |
+| 1.00001 | (0.125, 0.508) | 1.502 | 1.500 |
+| 1.000001 or 1.0000001 | (0.404, 0.5) | 2.154 | 1.647 |
+| 1 | (0.199, 0.518) | 1.610 | 1.595 |
+
+One pair is enough. Take (0, 0), (16, 0), (16, 4), (0, 4), (1, 2) and (1.000001, 2), with faces (0, 1, 5), (1, 2, 5), (2, 3, 5), (3, 4, 5), (3, 0, 4) and (0, 5, 4), and name 0, 1, 2, 3. The plain map puts vertex 5 at (0.333, 0.5).
+
+NOTES.md gives limits on the weights, but the only harm that it names is a refusal as `:folded`.
+
+### Bug 2: a rounding error on its side costs a rectangle one of its corners
+**Input.** A label with columns at x = 0, 2, 4, 6, 6, 8, 10, 12, 14 and 16, and rows at y = 0, 2 and 4. Move vertex 4 from (6, 0) to (6, 1e-15), and call `onto(label, :square)`.
+
+**The right answer** has the label's own corners on the square's, as it does before the move. NOTES.md says that "a rectangle keeps its own corners, unless it has an ear elsewhere". It has no ear elsewhere, and the move is a thirtieth of what rule 5 calls the patch's rounding.
+
+**What it did.** Both maps put (6, 0), which is partway along a side, on the corner (0, 0). The label's own corner went to (0, 0.6) in the plain map, whose worst `most` rose from 2 to 6.2. With random errors of up to 1e-14 in every x and y, 93 of 200 labels lost a corner. Naming the corners avoids it.
+
+### A known gap, for the owner to decide
+- **`to_flat` slows down away from the surface, with no slivers needed.** README.md says that a lookup "tries every face whose bounding box is near the point", and only gives slivers as the slow case. On the slope z = x + y, with 300 by 300 cells, a lookup and its undoing took 6 µs on the surface, 0.6 ms from about one width away and 5 ms from about ten. In a half sphere of 179,700 faces, they took 0.25 ms halfway to the center and 28 ms at it. So projecting a million points from one width away would take about ten minutes. Should README.md say so?
