@@ -1,5 +1,5 @@
 // Flat labels whose vertices nearly or exactly coincide, as cutting and stitching leave them.
-import flatten { Corners, FlatMap, Mesh }
+import flatten { Corners, Face, FlatMap, Mesh }
 import random
 import vectors { vec2, vec3 }
 import ./rules { even_beside_plain, point }
@@ -95,4 +95,71 @@ test "nor does rounding along a seam" (seed: u32, order: u16) {
   for error in [1e-14, 1e-6] {
     _ = doubled_column(0.0).rounded(error, seed).in_order(order).expect_just_scaled()
   }
+}
+
+// A seam's width, from 0.003 down to less than floats can show, or none at all.
+fn any_gap(edit rng: random.Rng) -> F64 {
+  if rng.below(3) == 0 { 0.0 } else { 10.0.pow(-2.5 - 14.0 * rng.float()) }
+}
+
+// Uneven lines from 0 to `length`. Each may be doubled or tripled, even at the ends.
+fn seamed_lines(length: F64, edit rng: random.Rng) -> List<F64> {
+  cells = 2 + rng.below(2)
+  var lines = List<F64>()
+  for i in 0..=cells {
+    shift = if 0 < i < cells { 0.8 * rng.float() - 0.4 } else { 0.0 }
+    var line = length * ((F64(i) + shift) / F64(cells))
+    for _ in 0..=rng.below(3) {
+      lines.push(line)
+      line += any_gap(edit rng) * if i < cells { 1.0 } else { -1.0 }
+    }
+  }
+
+  lines.sorted()
+}
+
+// A seam runs along whole lines of a grid, or is a stray vertex beside another, or on an edge.
+type Seams = lines | doubled_vertices | t_junctions
+
+// A label that's 4 high.
+fn seamed(seams: Seams, seed: u32, width: F64 = 16.0) -> Label {
+  var rng = random.new(seed)
+  if seams is :lines {
+    return grid(seamed_lines(width, edit rng), seamed_lines(4.0, edit rng))
+  }
+
+  whole = grid([0.0, 0.1 * width, 0.7 * width, width], [0.0, 0.5, 3.0, 4.0])
+  var vertices = copy whole.mesh.vertices, faces = List<Face>(), has_stray = Set<Int>()
+  for face in whole.mesh.faces {
+    k = rng.below(3)
+    [a, b, c] = [face[k], face[(k + 1) % 3], face[(k + 2) % 3]]
+    if rng.below(2) == 0 or not has_stray.add(a) {
+      faces.push(face)
+      continue
+    }
+
+    (corner, edge) = (vertices[a], vertices[b].mix(vertices[c], 0.1 + 0.8 * rng.float()))
+    share = any_gap(edit rng)
+    stray = vertices.size
+    vertices.push(
+      if seams is :t_junctions { edge.mix(corner, share) } else { corner.mix(edge, share) }
+    )
+    faces.extend([[a, b, stray], [b, c, stray], [c, a, stray]])
+  }
+
+  Label { mesh: mesh_of(vertices, faces), corners: whole.corners }
+}
+
+// No error, or one from 1e-6 down to less than floats can show.
+fn any_error(pick: u8) -> F64 {
+  if pick % 12 == 0 { 0.0 } else { 1e-5 / 10.0.powi(pick % 12) }
+}
+
+test "a flat label is just scaled, whatever its seams" (
+  seams: Seams,
+  seed: u32,
+  order: u16,
+  error: u8,
+) {
+  _ = seamed(seams, seed).rounded(any_error(error), seed).in_order(order).expect_just_scaled()
 }
