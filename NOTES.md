@@ -4,7 +4,7 @@
 None.
 
 ## Rules that must always hold
-All but rule 7 hold of plain and even maps alike.
+All but rules 7 and 10 hold of plain and even maps alike.
 
 1. A map that I'm given has no flipped or collapsed triangle.
 2. My border goes once around the target, on its outline, in the order that it has on the mesh.
@@ -18,6 +18,7 @@ All but rule 7 hold of plain and even maps alike.
 7. A patch that gets a plain map gets an even one on the same outline and with the same corners, whose overall stretch is never more.
 8. In any map that I get, each vertex that I named is exactly on the corner that I named it for.
 9. If I name no corners, the package chooses them, at no extra cost. Naming the ones that it would have chosen gives exactly the same map.
+10. A seam, however narrow, doesn't warp my flat rectangular label. On its own corners, its plain map is just scaled, but for the least spacing that its border needs. README.md gives the limits.
 
 ## Other rules
 - A map's overall stretch is the square root of the mean of (most² + least²) / 2 over its faces, weighted by their areas on the surface.
@@ -40,7 +41,9 @@ All but rule 7 hold of plain and even maps alike.
 - Of several named vertices that are at fault, the refusal names the earliest in the caller's list. One that's named twice counts from its first mention.
 - A one-sided piece is counted as one or two twists, with as many handles as are left.
 - Faces are only joined by the indexes that they share. Vertices at the same position aren't merged, and a surface may pass through itself.
-- A face with no area on the surface is accepted, and gets some in the map. Its least stretch is 0. An area that's under about 1e-160 of the patch's width squared counts as none, and the spacing and the weights take an edge to be at least about 1e-12 of that width. To allow that in a plain map, no border edge gets much less than a millionth of the border's length, the weights take each angle to be at least 1e-5 radians from 0 and from a half turn, and no neighbor has less than a millionth of the largest weight at its vertex. Several such weights in a row can still squeeze a face past what floats hold, and then the plain map is refused as `:folded`.
+- A face with no area on the surface is accepted, and gets some in the map. Its least stretch is 0. An area that's under about 1e-160 of the patch's width squared counts as none, and the spacing and the weights take an edge to be at least about 1e-12 of that width. To allow that in a plain map, no border edge gets much less than a millionth of the border's length, and the weights take each angle to be at least 1e-5 radians from 0 and from a half turn. Several such faces inside one another can still squeeze one past what floats hold, and then the plain map is refused as `:folded`.
+- A patch's *breadth* is twice its area over its border's length, or the square root of its area if that's less. A *knot* is a group of vertices that are joined by hairline edges, one of which is the short edge of a face that's 30 times as long. It's at most five such edges across.
+- A plain map has mean value weights, with no limit on their ratio. A knot counts as one vertex if its edges are under 1e-8 of the breadth, or under 1e-5 if the patch isn't flat at every such knot, as after rounding. Its faces get about 1e-5 to 1e-3 of the distance to its nearest neighbor. A vertex that's gone through an edge by under 1e-5 of the breadth counts as being on its own side.
 - Flat coordinates are multiples of 2^-52, so a border vertex may miss the circle by up to 2^-50.
 - Where several spots share a position, `to_flat` returns one of them.
 - Lookups allow about 1e-12 of the patch's or the map's size beyond `within`, for rounding. `to_flat` also allows one step between floats in each coordinate that varies over the patch, which is about 1e-9 at 5,000,000. They return none for a point that isn't finite, or that's more patch widths away than a float can count. A `within` that's negative or NaN is the caller's mistake, and panics.

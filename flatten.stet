@@ -147,7 +147,7 @@ fn Draft.of(mesh: Mesh, outline: Outline, corners: Corners?) -> Draft fails Refu
 
   var points: List<Vec2<F64>?> = List.filled(positions.size, none)
   for (vertex, point) in border { points[vertex] = point }
-  averages.solve(weights.mean_value(positions, mesh.faces, disk.edges.inner), edit points)
+  averages.solve(weights.mean_value(positions, mesh.faces, disk), edit points)
 
   snapped = points.map(point => point.map(p => snap(p)))
   order = border.map(placed => placed.0)

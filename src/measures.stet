@@ -1,9 +1,13 @@
 // Lengths, angles and areas, for positions that are local to a Frame.
+import math
 import vectors { Vec3 }
 import ./mesh { Face }
 
-// For uses that divide by it. Vertices that coincide are taken to be very slightly apart.
-pub fn edge_length(a: Vec3<F64>, b: Vec3<F64>) -> F64 { max((a - b).length(), 1e-12) }
+// Vertices that coincide are taken to be this far apart.
+pub const least_length = 1e-12
+
+// For uses that divide by it.
+pub fn edge_length(a: Vec3<F64>, b: Vec3<F64>) -> F64 { max((a - b).length(), least_length) }
 
 // Unlike extra/space's angle_between, this gives 0 when an edge has no length.
 pub fn corner_angle(positions: [Vec3<F64>], face: Face, corner: Int) -> F64 {
@@ -18,4 +22,15 @@ pub fn corner_angle(positions: [Vec3<F64>], face: Face, corner: Int) -> F64 {
 pub fn face_area(positions: [Vec3<F64>], face: Face) -> F64 {
   [a, b, c] = face
   (positions[b] - positions[a]).cross(positions[c] - positions[a]).length() / 2.0
+}
+
+// How wide a patch is, however long it is. For a rectangle, it's from half to all of its shorter
+// side.
+pub fn breadth(positions: [Vec3<F64>], faces: [Face], border: [Int]) -> F64 {
+  area = math.sum_of(faces, face => face_area(positions, face))
+  perimeter = math.sum_of_pairs(border, border[1..] + border[..1], (from, to) => {
+    edge_length(positions[from], positions[to])
+  })
+
+  min(2.0 * area / perimeter, area.sqrt())
 }

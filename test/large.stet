@@ -147,6 +147,32 @@ fn check_named_corners(size: Size) {
   }
 }
 
+// A flat label whose every tenth column and row is doubled, with rounding errors. Those make its
+// faces overlap, so a flat point needn't come home to its own face, as `check` expects.
+fn check_seams(size: Size) {
+  var rng = random.new(1)
+  side = size.isqrt()
+  last = F64(side - 1 - (side - 1) / 10)
+  flats = List.filled_by(side * side, i => {
+    (column, row) = (i % side, i / side)
+    vec2(F64(column - column / 10) / last, F64(row - row / 10) / last)
+  })
+
+  vertices = flats.map(flat => {
+    vec3(16.0 * flat.x + 1e-6 * rng.float(), 4.0 * flat.y + 1e-6 * rng.float(), 0.0)
+  })
+
+  mesh = Mesh.new(vertices, hills(side, side).faces)
+  corners = [0, side - 1, side * side - 1, side * (side - 1)]
+  map = flatten.onto(mesh, :square, corners: corners)
+  if not (map.overall_stretch() < 1.46) { panic("the seamed label has squeezed its seams") }
+  for vertex, point in map.points() {
+    if not (point is some(flat) and (flat - flats[vertex]).length() < 1e-4) {
+      panic("the seamed label is warped at vertex {vertex}")
+    }
+  }
+}
+
 fn main() {
   size = (Env.args().first()?.to_int() else 40_000)
   check("hills", hills(size.isqrt(), size.isqrt()), :circle)
@@ -157,4 +183,5 @@ fn main() {
   check("cone", cone(size / 2), :square, :even)
   check_even_maps()
   check_named_corners(size)
+  check_seams(size)
 }

@@ -300,8 +300,7 @@ test "corners at one end of a long strip fold its plain map, and an even map kee
 }
 
 test "a pile of vertices along one side can fold it too" {
-  // Three weights of a millionth in a row put vertex 26 just 5e-18 from the side, in an exact
-  // solve.
+  // The pile holds its vertices so close together that floats can't keep one off the side.
   var picks = [u8(0); 25]
   (picks[7], picks[13], picks[15], picks[16]) = (1, 1, 3, 1)
   (mesh, named) = (without_ears(piled_up(picks)), [14, 19, 1, 2])

@@ -1,5 +1,6 @@
 // What has to be true of any map, worked out from the mesh and without the package's help.
 import flatten { Corners, FlatMap, Mesh, Outline }
+import graph { UnionFind }
 import math { tau }
 import vectors { Vec2, Vec3, vec2 }
 
@@ -77,31 +78,43 @@ pub fn enclosed_area(map: FlatMap) -> F64 {
   math.sum_of_pairs(points, points[1..] + points[..1], (from, to) => from.cross(to) / 2.0)
 }
 
-// For a plain map.
+// For the plain map of a patch whose seams, if it has any, have no width.
 pub fn expect_sound(mesh: Mesh, map: FlatMap, outline: Outline) {
-  expect_unfolded(mesh, map, outline)
+  expect_sound_even(mesh, map, outline)
   expect_spaced_by_length(mesh, map, outline)
-  for vertex, position in mesh.vertices {
-    if map.points()[vertex] is none or map.border().has(vertex) { continue }
-    ring = mesh.faces.filter_map(face => {
-      corner = try face.find(vertex)
-      (face[(corner + 1) % 3], face[(corner + 2) % 3])
-    })
+  piles = lowest_in_pile(mesh)
+  on_border = Set.of(map.border().map(vertex => piles[vertex]))
+  corners = mesh.faces.flat_map(([a, b, c]) => [(a, b, c), (b, c, a), (c, a, b)])
+  for pile, ring in corners.group_by(corner => piles[corner.0]) {
+    if on_border.has(pile) { continue }
+    var sum = vec2(0.0, 0.0), reach = 0.0, total = 0.0
 
-    offsets = ring.map(((neighbor, _)) => point(map, neighbor) - point(map, vertex))
-    expect_some_average(offsets)
-
-    // Mean value weights have no value where a neighbor is at the same position.
-    if ring.any(((neighbor, _)) => mesh.vertices[neighbor] == position) { continue }
-    weights = mean_value_weights(mesh, vertex, ring)
-    var sum = vec2(0.0, 0.0), reach = 0.0
-    for i, offset in offsets {
-      sum += offset.scale(weights[i])
-      reach += offset.length() * weights[i]
+    // A pile balances as one vertex. Its edges to another pile share their weights evenly.
+    for neighbor, edges in ring.group_by(corner => piles[corner.1]) {
+      if neighbor == pile { continue }
+      weight = mean_value_weight(mesh, ring, vertex => piles[vertex] == neighbor) / F64(edges.size)
+      for (from, to, _) in edges {
+        offset = point(map, to) - point(map, from)
+        sum += offset.scale(weight)
+        reach += offset.length() * weight
+        total += weight
+      }
     }
 
-    expect sum.length() <= 1e-10 * reach + 1e-15 * math.sum(weights)
+    expect sum.length() <= 1e-10 * reach + 1e-15 * total
   }
+}
+
+// For each vertex, the lowest that it's joined to by edges of no length.
+fn lowest_in_pile(mesh: Mesh) -> List<Size> {
+  var piles = UnionFind.new()
+  for [a, b, c] in mesh.faces {
+    for (from, to) in [(a, b), (b, c), (c, a)] {
+      if mesh.vertices[from] == mesh.vertices[to] { _ = piles.union(from, to) }
+    }
+  }
+
+  piles.labels(mesh.vertices.size)
 }
 
 // The circle is one run of edges and the square is four, each of which is shared out by length.
@@ -138,36 +151,23 @@ fn expect_spaced_by_length(mesh: Mesh, map: FlatMap, outline: Outline) {
   }
 }
 
-// Whatever the formula, some weights from a millionth to 1 have to balance a vertex's neighbors.
-// They do just if, across each neighbor's line, the pull one way is a millionth of the other's.
-fn expect_some_average(offsets: [Vec2<F64>]) {
-  rounding = 1e-15 * F64(offsets.size)
-  for line in offsets {
-    left = math.sum_of(offsets, offset => max(line.cross(offset), 0.0)) / line.length()
-    right = math.sum_of(offsets, offset => max(-line.cross(offset), 0.0)) / line.length()
-    expect min(left, right) >= 1e-6 * max(left, right) - rounding
+// `ring` has each face at a pile, starting from its corner there. This adds up the weights of the
+// edges to a neighbor, with the limit on angles that NOTES.md gives.
+fn mean_value_weight(mesh: Mesh, ring: [(Int, Int, Int)], is_neighbor: fn(Int) -> Bool) -> F64 {
+  var weight = 0.0
+  for (center, one, other) in ring {
+    (u, v) =
+      (mesh.vertices[one] - mesh.vertices[center], mesh.vertices[other] - mesh.vertices[center])
+    if is_neighbor(one) { weight += half_angle_tangent(u, v) / u.length() }
+    if is_neighbor(other) { weight += half_angle_tangent(u, v) / v.length() }
   }
-}
 
-// `ring` has the other two corners of each face at the vertex. The weights are those of the first
-// of each pair, with the limits that NOTES.md gives.
-fn mean_value_weights(mesh: Mesh, vertex: Int, ring: [(Int, Int)]) -> List<F64> {
-  center = mesh.vertices[vertex]
-  weights = ring.map(((neighbor, _)) => {
-    beside = ring.filter(((one, other)) => one == neighbor or other == neighbor)
-    tangents = beside.map(((one, other)) => {
-      half_angle_tangent(mesh.vertices[one] - center, mesh.vertices[other] - center)
-    })
-
-    math.sum(tangents) / (mesh.vertices[neighbor] - center).length()
-  })
-
-  largest = weights.max() else panic("an inner vertex has neighbors")
-  weights.map(weight => max(weight, 1e-6 * largest))
+  weight
 }
 
 fn half_angle_tangent(u: Vec3<F64>, v: Vec3<F64>) -> F64 {
-  (one, other) = (u.normalize_or_zero(), v.normalize_or_zero())
   least = (1e-5 / 2.0).tan()
+  one = u.normalize() else return least
+  other = v.normalize() else return least
   ((one - other).length() / (one + other).length()).clamp(least, 1.0 / least)
 }

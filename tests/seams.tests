@@ -163,3 +163,8 @@ test "a flat label is just scaled, whatever its seams" (
 ) {
   _ = seamed(seams, seed).rounded(any_error(error), seed).in_order(order).expect_just_scaled()
 }
+
+test "it is where rounding flips a stray vertex's sliver, or tangles some knots and not others" {
+  _ = seamed(:doubled_vertices, 2206001152).rounded(1e-6, 2206001152).expect_just_scaled()
+  _ = seamed(:lines, 1277416887).rounded(1e-7, 1277416887).in_order(404).expect_just_scaled()
+}
