@@ -1,5 +1,5 @@
 // Flat labels whose vertices nearly or exactly coincide, as cutting and stitching leave them.
-import flatten { Corners, Face, FlatMap, Mesh }
+import flatten { Corners, Face, FlatMap, Kind, Mesh }
 import random
 import vectors { vec2, vec3 }
 import ./rules { even_beside_plain, point }
@@ -167,4 +167,31 @@ test "a flat label is just scaled, whatever its seams" (
 test "it is where rounding flips a stray vertex's sliver, or tangles some knots and not others" {
   _ = seamed(:doubled_vertices, 2206001152).rounded(1e-6, 2206001152).expect_just_scaled()
   _ = seamed(:lines, 1277416887).rounded(1e-7, 1277416887).in_order(404).expect_just_scaled()
+}
+
+// The vertices that the package chooses for the square's corners.
+fn Label.chosen_corners(self, kind: Kind = :plain) -> List<Int> {
+  map = flatten.onto(@mesh, :square, kind)
+  map.border().filter(vertex => point(map, vertex).map(x => x.round()) == point(map, vertex))
+}
+
+fn Label.expect_own_corners(self) {
+  for kind in Kind.all { expect @chosen_corners(kind).sorted() == @corners.sorted() }
+}
+
+fn stitched() -> Label {
+  grid([0.0, 2.0, 4.0, 6.0, 6.0, 8.0, 10.0, 12.0, 14.0, 16.0], [0.0, 2.0, 4.0])
+}
+
+test "a rounding error on its side doesn't cost a label a corner" (order: u16) {
+  var vertices = copy stitched().mesh.vertices
+  vertices[4].y = 1e-15
+  label = Label { mesh: mesh_of(vertices, stitched().mesh.faces), corners: [0, 9, 29, 20] }
+  label.in_order(order).expect_own_corners()
+}
+
+test "nor do errors all over it" (seed: u32, order: u16) {
+  for error in [1e-14, 1e-6] {
+    stitched().rounded(error, seed).in_order(order).expect_own_corners()
+  }
 }
