@@ -32,13 +32,14 @@ fn Label.in_order(self, order: u16) -> Label {
   }
 }
 
-// Gives each x and y an error of up to `error`.
-fn Label.rounded(self, error: F64, seed: u32) -> Label {
+// Gives each x and y an error of up to `error`, and each z one of up to `lift`.
+fn Label.rounded(self, error: F64, seed: u32, lift: F64 = 0.0) -> Label {
   var rng = random.new(seed), vertices = copy @mesh.vertices
   for edit vertex in vertices {
     vertex += vec3(2.0 * rng.float() - 1.0, 2.0 * rng.float() - 1.0, 0.0).scale(error)
   }
 
+  for edit vertex in vertices { vertex.z += (2.0 * rng.float() - 1.0) * lift }
   Label { mesh: mesh_of(vertices, @mesh.faces), corners: @corners }
 }
 
@@ -193,5 +194,24 @@ test "a rounding error on its side doesn't cost a label a corner" (order: u16) {
 test "nor do errors all over it" (seed: u32, order: u16) {
   for error in [1e-14, 1e-6] {
     stitched().rounded(error, seed).in_order(order).expect_own_corners()
+  }
+}
+
+test "any rectangle keeps its corners, with errors of up to a millionth of its shorter side" (
+  seams: Seams,
+  seed: u32,
+  order: u16,
+  pick: u8,
+  shape: u8,
+) {
+  width = [0.04, 4.0, 16.0, 400.0][shape % 4]
+  error = any_error(pick) * min(width, 4.0)
+  exact = seamed(seams, seed, width).in_order(order)
+  chosen = exact.rounded(error, seed, lift: error).chosen_corners()
+
+  // Of the vertices at a corner, the errors may bring any to the front.
+  at = exact.mesh.vertices
+  for own in exact.corners {
+    expect chosen.any(vertex => (at[vertex] - at[own]).length() <= 16.0 * error)
   }
 }
