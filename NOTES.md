@@ -19,6 +19,7 @@ All but rules 7 and 10 hold of plain and even maps alike.
 8. In any map that I get, each vertex that I named is exactly on the corner that I named it for.
 9. If I name no corners, the package chooses them, at no extra cost. Naming the ones that it would have chosen gives exactly the same map.
 10. A seam, however narrow, doesn't warp my flat rectangular label. On its own corners, its plain map is just scaled, but for the least spacing that its border needs. README.md gives the limits.
+11. My rectangle keeps its own corners, unless it has an ear elsewhere. No seam costs it one, and nor do errors in each coordinate of up to a millionth of its shorter side.
 
 ## Other rules
 - A map's overall stretch is the square root of the mean of (most² + least²) / 2 over its faces, weighted by their areas on the surface.
@@ -34,7 +35,8 @@ All but rules 7 and 10 hold of plain and even maps alike.
 - A disk whose faces disagree about their front is refused.
 - Lookups search by bounding boxes and compare rounded distances, with the limits that README.md gives.
 - The circle's border starts at its rightmost point, with the border vertex that has the lowest index. The map covers the polygon of the border's points, so a point between that and the circle is off the map.
-- The square has a border vertex on each corner, and a plain map spaces each side by length on its own. Unless they're named, corners go first to ears, and then favor sharp vertices and equal sides. Vertices that are joined by edges of no length count as one point, with one angle. A rectangle keeps its own corners, unless it has an ear elsewhere.
+- A patch's *breadth* is twice its area over its border's length, or the square root of its area if that's less. A *knot* is a group of vertices that are joined by hairline edges, one of which is the short edge of a face that's 30 times as long. It's at most five such edges across.
+- The square has a border vertex on each corner, and a plain map spaces each side by length on its own. Unless they're named, corners go first to ears, and then favor sharp vertices and equal sides. A knot whose edges are under 2e-4 of the breadth counts as one point, with one angle. Its corner goes to the vertex that sticks out farthest, unless an ear needs another.
 - A caller may name the vertices for (0, 0), (1, 0), (1, 1) and (0, 1), and the border is then listed from the first. Any four different border vertices will do, if they're in the border's order and there's one in each ear. They're never reordered or moved, and a clockwise choice is refused, since it would flip every face (rule 1).
 - Naming corners for the circle is refused, since no map could have them (rule 8).
 - With corners named, the first of these faults is the one that's reported: not a disk, mixed winding, no area, the circle, a vertex that doesn't exist or isn't on the border or is named twice, the wrong order, over four ears, an ear with no corner, a folded face. So a border of three vertices is refused for one of the four names.
@@ -42,7 +44,6 @@ All but rules 7 and 10 hold of plain and even maps alike.
 - A one-sided piece is counted as one or two twists, with as many handles as are left.
 - Faces are only joined by the indexes that they share. Vertices at the same position aren't merged, and a surface may pass through itself.
 - A face with no area on the surface is accepted, and gets some in the map. Its least stretch is 0. An area that's under about 1e-160 of the patch's width squared counts as none, and the spacing and the weights take an edge to be at least about 1e-12 of that width. To allow that in a plain map, no border edge gets much less than a millionth of the border's length, and the weights take each angle to be at least 1e-5 radians from 0 and from a half turn. Several such faces inside one another can still squeeze one past what floats hold, and then the plain map is refused as `:folded`.
-- A patch's *breadth* is twice its area over its border's length, or the square root of its area if that's less. A *knot* is a group of vertices that are joined by hairline edges, one of which is the short edge of a face that's 30 times as long. It's at most five such edges across.
 - A plain map has mean value weights, with no limit on their ratio. A knot counts as one vertex if its edges are under 1e-8 of the breadth, or under 1e-5 if the patch isn't flat at every such knot, as after rounding. Its faces get about 1e-5 to 1e-3 of the distance to its nearest neighbor. A vertex that's gone through an edge by under 1e-5 of the breadth counts as being on its own side.
 - Flat coordinates are multiples of 2^-52, so a border vertex may miss the circle by up to 2^-50.
 - Where several spots share a position, `to_flat` returns one of them.

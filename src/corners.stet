@@ -1,8 +1,11 @@
 // Chooses the four border vertices that go to the square's corners, or checks the caller's choice.
 // A place is an index into the border.
 import math { pi }
-import vectors { Vec2, vec2 }
+import vectors { Vec2, Vec3, vec2 }
 import ./disk { Disk }
+import ./knots { Knots }
+import ./measures { breadth }
+import ./mesh { Face }
 import ./refusal { CornerError, Refusal }
 
 // The vertices for (0, 0), (1, 0), (1, 1) and (0, 1).
@@ -13,19 +16,25 @@ pub type Corners = [Int; 4]
 // on each side of any chord, so a corner in each ear keeps every chord off the sides.
 type Ear = List<Int>
 
-// Returns four places in order, with one in each ear. `angles` has the surface's angle at each
-// place, and `turns` says how far around the border it is, from 0 to 1.
-pub fn choose(disk: Disk, angles: [F64], turns: [F64]) -> [Int; 4] fails Refusal {
+// A hair is this share of the patch's breadth. Errors of a millionth of a rectangle's shorter side
+// turn any longer edge by under 0.04 radians, which is too little for `cost` to take for a corner.
+const hair_share = 2e-4
+
+// Returns four places in order, with one in each ear. `turns` says how far around the border each
+// place is, from 0 to 1.
+pub fn choose(disk: Disk, positions: [Vec3<F64>], faces: [Face], turns: [F64]) -> [Int; 4]
+    fails Refusal {
   claim if fails { fails :three_vertex_border | :too_many_ears(_) }
 
   if disk.border.size < 4 { fail :three_vertex_border }
   ears = find_ears(disk)
 
-  var ear_at: List<Int?> = List.filled(angles.size, none)
+  var ear_at: List<Int?> = List.filled(turns.size, none)
   for number, ear in ears {
     for place in ear { ear_at[place] = number }
   }
 
+  angles = angles_at(disk.border, positions, faces, ears)
   places = candidates(ears, angles, turns)
   var best: [Int; 4]? = none, least = F64.infinity()
   for a in 0..places.size {
@@ -113,6 +122,42 @@ fn find_ears(disk: Disk) -> List<Ear> fails Refusal {
 
   if ears.size > 4 { fail :too_many_ears(ears.size) }
   ears
+}
+
+// The angle that the surface makes at each place. The border makes a knot's whole turn at one of
+// its places, and none at the others.
+fn angles_at(border: [Int], positions: [Vec3<F64>], faces: [Face], ears: [Ear]) -> List<F64> {
+  knots = Knots.find(positions, faces, hair_share * breadth(positions, faces, border))
+  sums = knots.angles(positions, faces)
+  leaders = border.map(vertex => knots.leader(vertex))
+
+  // An ear has to get a corner, so if it's only sharp at one knot, that knot turns inside the ear.
+  var preferred = Set<Int>()
+  for ear in ears {
+    sharp = ear.filter(place => sums[leaders[place]] < 0.75 * pi)
+    if sharp.all(place => leaders[place] == leaders[sharp[0]]) { preferred.extend(sharp) }
+  }
+
+  var angles = border.map(vertex => if knots.has(vertex) { pi } else { sums[vertex] })
+  in_knots = List.filled_by(border.size, place => place).filter(place => knots.has(border[place]))
+  for leader, places in in_knots.group_by(place => leaders[place]) {
+    var outward = Vec3<F64>.zero()
+    for place in places {
+      for neighbor in [place - 1, place + 1].map(next => next.floor_mod(border.size)) {
+        if leaders[neighbor] == leader { continue }
+        outward += (positions[border[place]] - positions[border[neighbor]]).normalize_or_zero()
+      }
+    }
+
+    // Otherwise it turns at the place that sticks out farthest.
+    tip = places.max_by(place => {
+      (preferred.has(place), (positions[border[place]] - positions[leader]).dot(outward))
+    }) else panic("a group isn't empty")
+
+    angles[tip] = sums[leader]
+  }
+
+  angles
 }
 
 // The few places that are worth trying: the sharpest of all, the sharpest in each ear, and some

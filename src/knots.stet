@@ -71,7 +71,11 @@ pub fn Knots.angles(self, positions: [Vec3<F64>], faces: [Face]) -> List<F64> {
     for k, vertex in face {
       (here, a, b) = (@leader(vertex), @leader(face[(k + 1) % 3]), @leader(face[(k + 2) % 3]))
       if here == a or here == b { continue }
-      sums[here] += corner_angle(positions, face, k)
+      angle = corner_angle(positions, face, k)
+      sums[here] += angle
+
+      // A sliver's long edges draw together as they leave the knot, by the angle at its tip.
+      if a == b { sums[a] -= angle }
     }
   }
 

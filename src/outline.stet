@@ -1,11 +1,10 @@
 // Spaces a border around the target, in proportion to the lengths of its edges.
-import graph { UnionFind }
-import math { pi, tau }
+import math { tau }
 import vectors { Vec2, Vec3, vec2 }
 import ./border as borders { is_rotation }
 import ./corners { Corners, first_slip }
 import ./disk { Disk }
-import ./measures { corner_angle, edge_length }
+import ./measures { edge_length }
 import ./mesh { Face }
 import ./refusal { Refusal }
 
@@ -45,11 +44,7 @@ pub fn place_border(
     (:circle, none) =>
       List.filled_by(border.size, place => (border[place], on_circle(turns[place])))
     (:circle, some(_)) => fail :bad_corners(:on_circle)
-    (:square, none) => around_square(
-      border,
-      lengths,
-      corners.choose(disk, angles_at(border, positions, faces), turns),
-    )
+    (:square, none) => around_square(border, lengths, corners.choose(disk, positions, faces, turns))
     (:square, some(vertices)) =>
       around_square(border, lengths, corners.locate(vertices, disk, positions.size))
   }
@@ -70,34 +65,6 @@ fn around_square(border: [Int], lengths: [F64], corner_places: [Int; 4]) -> List
 
   order = border[corner_places[0]..] + border[..corner_places[0]]
   List.filled_by(order.size, place => (order[place], points[place]))
-}
-
-// The angle that the surface makes at each border vertex, which is the sum of its faces' angles.
-// Vertices that are joined by edges of no length are one point, and each has only a part of its
-// angle. So the border makes that point's whole turn at the first of them, and none at the others.
-fn angles_at(border: [Int], positions: [Vec3<F64>], faces: [Face]) -> List<F64> {
-  point_of = join_coincident(positions, faces)
-  var sums = List.filled(positions.size, 0.0), angles = List<F64>()
-  for face in faces {
-    for corner, vertex in face {
-      sums[point_of[vertex]] += corner_angle(positions, face, corner)
-    }
-  }
-
-  for vertex in border { angles.push(replace(edit sums[point_of[vertex]], pi)) }
-  angles
-}
-
-// For each vertex, the lowest that it's joined to by edges of no length.
-fn join_coincident(positions: [Vec3<F64>], faces: [Face]) -> List<Size> {
-  var points = UnionFind.new()
-  for [a, b, c] in faces {
-    for (from, to) in [(a, b), (b, c), (c, a)] {
-      if positions[from] == positions[to] { _ = points.union(from, to) }
-    }
-  }
-
-  points.labels(positions.size)
 }
 
 fn edge_lengths(border: [Int], positions: [Vec3<F64>]) -> List<F64> {

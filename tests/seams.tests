@@ -215,3 +215,14 @@ test "any rectangle keeps its corners, with errors of up to a millionth of its s
     expect chosen.any(vertex => (at[vertex] - at[own]).length() <= 16.0 * error)
   }
 }
+
+test "a long one does if one chord makes both of its ears, and cuts through a corner's knot" (
+  seed: u32,
+) {
+  // The lower right cell is cut the other way, so the only chord is at the upper left.
+  whole = grid([0.0, 0.0, 2000.0, 4000.0], [0.0, 2.0, 4.0, 4.0])
+  faces = whole.mesh.faces.filter(face => face[0] != 2) + [[2, 3, 6], [3, 7, 6]]
+  label = Label { mesh: mesh_of(whole.mesh.vertices, faces), corners: whole.corners }
+  chosen = label.rounded(4e-6, seed).chosen_corners().map(vertex => whole.mesh.vertices[vertex])
+  expect label.corners.all(own => chosen.has(whole.mesh.vertices[own]))
+}
