@@ -226,3 +226,16 @@ test "a long one does if one chord makes both of its ears, and cuts through a co
   chosen = label.rounded(4e-6, seed).chosen_corners().map(vertex => whole.mesh.vertices[vertex])
   expect label.corners.all(own => chosen.has(whole.mesh.vertices[own]))
 }
+
+test "one does if a seam along its side is an ear that reaches into a corner's knot" (seed: u32) {
+  // Vertex 6 is the other one at (0, 0), and the chord runs from there to vertex 2.
+  xs = [0.0, 10.0, 12.0, 16.0, 16.0, 0.0, 0.0, 5.0, 8.0]
+  ys = [0.0, 0.0, 0.0, 0.0, 4.0, 4.0, 0.0, 0.0, 2.0]
+  ear: List<Face> = [[6, 0, 7], [0, 1, 7], [1, 2, 7], [2, 6, 7]]
+  mesh = mesh_of(
+    List.filled_by(9, i => vec3(xs[i], ys[i], 0.0)),
+    ear + [[6, 2, 8], [2, 3, 8], [3, 4, 8], [4, 5, 8], [5, 6, 8]],
+  )
+
+  Label { mesh, corners: [0, 3, 4, 5] }.rounded(4e-6, seed).expect_own_corners()
+}
