@@ -1,0 +1,53 @@
+// A caller who does what a refusal or README.md says has to end up with a map that's of some use.
+import flatten { Corners, Face, Mesh }
+import math { tau }
+import vectors { vec3 }
+import ./samples { cells, mesh_of, without_ears }
+
+// A flat disk with no inner vertices, as drawing programs export one.
+fn round_label(size: Size, faces: [Face]) -> Mesh {
+  angles = List.filled_by(size, i => tau * F64(i) / F64(size))
+  mesh_of(angles.map(angle => vec3(angle.cos(), angle.sin(), 0.0)), faces)
+}
+
+fn refusal(mesh: Mesh, corners: Corners) -> Text {
+  _ = flatten.onto(mesh, :square, corners: corners) catch e { return "{e}" }
+  "flattened"
+}
+
+const split_then_even = "call split_chords and then ask for the even map"
+const even_or_cut = "ask for the even map, or cut the patch shorter if that's what was refused"
+
+test "a round label is sent to split_chords, and on to the even map" {
+  mesh = round_label(1000, List.filled_by(998, i => [0, i + 1, i + 2]))
+  named = [625, 875, 125, 375]
+  expect flatten.onto(mesh, :square, corners: named) fails :bad_corners(:missed_ear(0, 2))
+  expect refusal(mesh, named).contains(split_then_even)
+
+  split = without_ears(mesh)
+  expect flatten.onto(split, :square, corners: named) fails :folded(0)
+  expect refusal(split, named).contains(even_or_cut)
+  expect flatten.onto(split, :square, :even, named).overall_stretch() <= 1.2
+}
+
+test "so is one with many ears" {
+  var faces = List<Face>()
+  for level in 0..9 {
+    step = 1 << level
+    for i in 0..512 / step {
+      faces.push([2 * i * step, (2 * i + 1) * step, (2 * i + 2) * step % 1024])
+    }
+  }
+
+  (mesh, named) = (round_label(1024, faces), [640, 896, 128, 384])
+  expect flatten.onto(mesh, :square, corners: named) fails :too_many_ears(512)
+  expect refusal(mesh, named).contains(split_then_even)
+  expect flatten.onto(without_ears(mesh), :square, :even, named).overall_stretch() <= 1.6
+}
+
+test "a strip with its corners at one end is sent to the even map" {
+  (mesh, named) = (without_ears(cells(100, 2, (_, _) => true)), [1, 203, 202, 0])
+  expect flatten.onto(mesh, :square, corners: named) fails :folded(_)
+  expect refusal(mesh, named).contains(even_or_cut)
+  expect flatten.onto(mesh, :square, :even, named).overall_stretch() <= 12.0
+}
