@@ -1,7 +1,9 @@
 // A caller who does what a refusal or README.md says has to end up with a map that's of some use.
-import flatten { Corners, Face, Mesh }
+import flatten { Corners, Face, Kind, Mesh }
 import math { tau }
+import random
 import vectors { vec3 }
+import ./plain { plain_circle }
 import ./samples { cells, mesh_of, without_ears }
 
 // A flat disk with no inner vertices, as drawing programs export one.
@@ -50,4 +52,31 @@ test "a strip with its corners at one end is sent to the even map" {
   expect flatten.onto(mesh, :square, corners: named) fails :folded(_)
   expect refusal(mesh, named).contains(even_or_cut)
   expect flatten.onto(mesh, :square, :even, named).overall_stretch() <= 12.0
+}
+
+type Length = Int where 1 <= it <= 80
+
+test "doing once what a refusal says gets a usable map, wherever the corners are" (
+  length: Length,
+  is_split: Bool,
+  seed: u16,
+) {
+  strip = cells(length, 2, (_, _) => true)
+  mesh = if is_split { without_ears(strip) } else { strip }
+
+  // The corners are in order, and may be bunched together anywhere along the border.
+  var rng = random.new(seed), named = [0; 4]
+  border = plain_circle(mesh).keys()
+  var place = rng.below(border.size)
+  widest_step = 1 + rng.below(border.size / 4)
+  for edit vertex in named {
+    place += 1 + rng.below(widest_step)
+    vertex = border[place % border.size]
+  }
+
+  advice = refusal(mesh, named)
+  if advice == "flattened" { return }
+  advised = if advice.contains("split_chords") { without_ears(mesh) } else { mesh }
+  kind: Kind = if advice.contains("even map") { :even } else { :plain }
+  expect flatten.onto(advised, :square, kind, named).overall_stretch() < 20.0
 }
