@@ -195,7 +195,8 @@ pub proof fn mesh_faults_come_first(mesh: Mesh, outline: Outline, kind: Kind, co
 }
 
 // Adds a vertex in the middle of each inner edge that joins two border vertices. The surface keeps
-// its shape, and no longer has ears, so use this if the square is refused for having too many.
+// its shape, and no longer has ears, so use this if the square is refused for them. Then ask for
+// the even map, since the plain one may squeeze the long, thin faces that are left.
 pub fn split_chords(mesh: Mesh) -> Split fails Refusal { splitting.split_chords(mesh) }
 
 // The flat coordinates of each vertex, or none for one that no face uses.

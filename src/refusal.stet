@@ -30,6 +30,9 @@ pub type CornerError =
   // the second. The ear between them would collapse onto a side of the square.
   | missed_ear(Int, Int)
 
+// Splitting leaves long, thin faces, which a plain map may squeeze.
+const ear_advice = "call split_chords and then ask for the even map"
+
 pub Refusal is Shown {
   fn text(self) -> Text {
     match self {
@@ -38,8 +41,8 @@ pub Refusal is Shown {
       :no_area => "the patch has no area"
       :three_vertex_border => "a border of three vertices can't reach the square's four corners"
       :too_many_ears(ears) =>
-        "the patch has {ears} ears, and the square only fits four (see split_chords)"
-      :folded(face) => "face {face} is squeezed too small for flat coordinates to hold"
+        "the patch has {ears} ears, and the square only fits four: {ear_advice}"
+      :folded(face) => "face {face} is squeezed too small for flat coordinates to hold: ask for the even map, or cut the patch shorter if that's what was refused"
       :bad_corners(error) => "{error}"
     }
   }
@@ -54,7 +57,8 @@ pub CornerError is Shown {
       :repeated(vertex) => "vertex {vertex} is named twice, but can only be on one corner"
       :out_of_order([a, b, c, d]) =>
         "the corners have to be named counterclockwise along the border, as in {a}, {b}, {c}, {d}"
-      :missed_ear(from, to) => "the ear between vertices {from} and {to} needs a corner: name one there, or use split_chords"
+      :missed_ear(from, to) =>
+        "the ear between vertices {from} and {to} needs a corner: name one there, or {ear_advice}"
     }
   }
 }

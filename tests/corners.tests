@@ -213,7 +213,7 @@ test "an ear with no corner is refused, until the chords are split" {
   kind = each(Kind.all)
   expect flatten.onto(label(), :square, kind, named) fails :bad_corners(:missed_ear(15, 33))
   expect answer(label(), named)
-    == "the ear between vertices 15 and 33 needs a corner: name one there, or use split_chords"
+    == "the ear between vertices 15 and 33 needs a corner: name one there, or call split_chords and then ask for the even map"
   expect corners_of(flatten.onto(without_ears(label()), :square, kind, named)) == named
 }
 

@@ -18,9 +18,10 @@ test "each refusal says what's wrong" {
   expect answer(joined([[0, 1, 2]]), :square)
     == "a border of three vertices can't reach the square's four corners"
   expect answer(star(6), :square)
-    == "the patch has 6 ears, and the square only fits four (see split_chords)"
-  expect answer(revolved(6, 99, ring => (1.0, ring)), :circle)
-    .ends_with(" is squeezed too small for flat coordinates to hold")
+    == "the patch has 6 ears, and the square only fits four: call split_chords and then ask for the even map"
+  expect answer(revolved(6, 99, ring => (1.0, ring)), :circle).ends_with(
+    " is squeezed too small for flat coordinates to hold: ask for the even map, or cut the patch shorter if that's what was refused"
+  )
 }
 
 test "a patch whose vertices pile up isn't refused, unless it has no area" (
