@@ -25,7 +25,7 @@ All but rules 7 and 10 hold of plain and even maps alike.
 - A map's overall stretch is the square root of the mean of (most² + least²) / 2 over its faces, weighted by their areas on the surface.
 - A map is plain unless the caller asks for an even one. A comb or a long tube whose plain map is too squeezed for floats is refused as `:folded`, and never switched to the even map unasked.
 - Each refusal for ears says to split the chords and then ask for the even map. `:folded` has one message for both maps: ask for the even map, or cut the patch shorter if that's what was refused.
-- A tube that only just fits is accepted, since nothing is folded and its stretches show the loss (rule 5).
+- A plain map without folds is returned however stretched it is, since its stretches show the loss (rule 5).
 - An even map's border slides along the outline, in order, and no two of its vertices meet. On the square it has the plain map's corners, named or not, and never chooses others. On the circle it has the same rightmost vertex, and encloses at least 95% of the area that it does when spaced by length.
 - The even map of the comb with teeth of 10 has a figure of at most 3.6, or 3.7 where its automatic corners fall on the four teeth at one end. A caller who wants less names the corners.
 - If nothing better is found, the even map is the plain one. It's refused as `:folded` only when no map without folds was found, and its other refusals are the plain map's.

@@ -1,10 +1,10 @@
 // A caller who does what a refusal or README.md says has to end up with a map that's of some use.
-import flatten { Corners, Face, Kind, Mesh }
+import flatten { Corners, Face, FlatMap, Kind, Mesh, Outline }
 import math { tau }
 import random
-import vectors { vec3 }
+import vectors { Vec3, vec3 }
 import ./plain { plain_circle }
-import ./samples { cells, mesh_of, without_ears }
+import ./samples { cells, mesh_of, revolved, tube, without_ears }
 
 // A flat disk with no inner vertices, as drawing programs export one.
 fn round_label(size: Size, faces: [Face]) -> Mesh {
@@ -79,4 +79,42 @@ test "doing once what a refusal says gets a usable map, wherever the corners are
   advised = if advice.contains("split_chords") { without_ears(mesh) } else { mesh }
   kind: Kind = if advice.contains("even map") { :even } else { :plain }
   expect flatten.onto(advised, :square, kind, named).overall_stretch() < 20.0
+}
+
+// This is README's example.
+fn usable_map(mesh: Mesh, outline: Outline) -> FlatMap {
+  plain = flatten.onto(mesh, outline) catch :folded(_) { return flatten.onto(mesh, outline, :even) }
+  if plain.overall_stretch() > 2.0 { flatten.onto(mesh, outline, :even) } else { plain }
+}
+
+// A tube of radius 1, closed by a flat fan at z = 0.
+fn cup(length: F64, rows: Size) -> Mesh {
+  revolved(16, rows + 1, ring => (1.0, max(ring - 1.0, 0.0) * length / F64(rows)))
+}
+
+fn comes_home(map: FlatMap, position: Vec3<F64>, within: F64) -> Bool {
+  map.to_flat(position) is some(spot)
+    and map.to_surface(spot.flat) is some(home)
+    and (home.position - position).length() < within
+}
+
+test "close rings spoil a cup's plain map, which is still returned unless it's folded" {
+  expect flatten.onto(cup(2.0, 5), :circle).overall_stretch().to_fixed(1) == "1.9"
+  expect flatten.onto(cup(2.0, 100), :circle).overall_stretch().to_fixed(0) == "883"
+  expect flatten.onto(cup(3.0, 1000), :circle) fails :folded(_)
+}
+
+test "README's example gets a usable map of a cup with close rings" {
+  set_time_limit(120s)
+  (length, rows, limit) = each((2.0, 100, 1.3), (3.0, 1000, 1.4), (10.0, 250, 2.0))
+  map = usable_map(cup(length, rows), :circle)
+  expect map.overall_stretch() <= limit
+  expect comes_home(map, vec3(0.3, 0.3, 0.0), 1e-9)
+}
+
+test "README's figures for a plain tube hold with rings half a radius apart" {
+  expect comes_home(flatten.onto(tube(10), :circle), vec3(0.3, 0.3, 0.0), 1e-11)
+  expect comes_home(flatten.onto(tube(30), :circle), vec3(0.3, 0.3, 0.0), 1e-4)
+  expect flatten.onto(tube(40), :circle) succeeds
+  expect flatten.onto(tube(45), :circle) fails :folded(_)
 }
