@@ -1,7 +1,7 @@
 # Notes
 
 ## Open questions
-None.
+- Should the even map of a flat rectangle be just scaled too? Rule 10 is taken to be about the plain map. The even map already warps some seamless 16 by 4 labels to lower its figure, and a seam along the border gives it more room to.
 
 ## Rules that must always hold
 All but rules 7 and 10 hold of plain and even maps alike.
