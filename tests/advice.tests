@@ -1,16 +1,9 @@
 // A caller who does what a refusal or README.md says has to end up with a map that's of some use.
 import flatten { Corners, Face, FlatMap, Kind, Mesh, Outline }
-import math { tau }
 import random
 import vectors { Vec3, vec3 }
 import ./plain { plain_circle }
-import ./samples { cells, mesh_of, revolved, tube, without_ears }
-
-// A flat disk with no inner vertices, as drawing programs export one.
-fn round_label(size: Size, faces: [Face]) -> Mesh {
-  angles = List.filled_by(size, i => tau * F64(i) / F64(size))
-  mesh_of(angles.map(angle => vec3(angle.cos(), angle.sin(), 0.0)), faces)
-}
+import ./samples { cells, revolved, round_label, tube, without_ears }
 
 fn refusal(mesh: Mesh, corners: Corners) -> Text {
   _ = flatten.onto(mesh, :square, corners: corners) catch e { return "{e}" }

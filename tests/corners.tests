@@ -1,12 +1,12 @@
 // Maps whose corners the caller names.
-import flatten { Corners, FlatMap, Kind, Mesh, Outline, Topology }
+import flatten { Corners, Face, FlatMap, Kind, Mesh, Outline, Topology }
 import random
 import vectors { Vec2, vec2, vec3 }
 import ./plain { plain_circle }
 import ./rules { even_beside_plain, expect_sound, expect_sound_even, point }
 import ./samples {
   cells, comb, crumpled, crumpled_for, head, joined, mesh_of, piled_up, pyramid, relisted, revolved,
-  sheet, star, without_ears,
+  round_label, sheet, star, without_ears,
 }
 
 // The mesh as it is for order 0, and otherwise shuffled, with the same positions.
@@ -220,6 +220,22 @@ test "an ear with no corner is refused, until the chords are split" {
 test "over four ears are refused as such, since no other corners would do" {
   named = corners_at(comb(10), [(0, 12), (22, 12), (14, 12), (8, 12)])
   expect flatten.onto(comb(10), :square, each(Kind.all), named) fails :too_many_ears(7)
+}
+
+test "a wrong order is reported before a missed ear" {
+  expect flatten.onto(label(), :square, corners: [0, 84, 15, 68]) fails :bad_corners(error)
+    and error == :out_of_order([0, 15, 84, 68])
+  expect flatten.onto(label(), :square, corners: [0, 15, 84, 68]) fails :bad_corners(error)
+    and error == :missed_ear(15, 33)
+}
+
+test "a wrong order is reported before too many ears" {
+  ears: List<Face> = List.filled_by(8, i => [2 * i, 2 * i + 1, (2 * i + 2) % 16])
+  middle: List<Face> = [[0, 2, 4], [4, 6, 8], [8, 10, 12], [12, 14, 0], [0, 4, 8], [8, 12, 0]]
+  mesh = round_label(16, ears + middle)
+  expect flatten.onto(mesh, :square, corners: [0, 12, 8, 4]) fails :bad_corners(error)
+    and error == :out_of_order([0, 4, 8, 12])
+  expect flatten.onto(mesh, :square, corners: [0, 4, 8, 12]) fails :too_many_ears(8)
 }
 
 // Four different border vertices in order, from any start.

@@ -118,6 +118,12 @@ pub fn star(points: Size) -> Mesh {
   mesh_of(vertices, faces)
 }
 
+// A flat disk with no inner vertices, as drawing programs export one.
+pub fn round_label(size: Size, faces: [Face]) -> Mesh {
+  angles = List.filled_by(size, i => tau * F64(i) / F64(size))
+  mesh_of(angles.map(angle => vec3(angle.cos(), angle.sin(), 0.0)), faces)
+}
+
 // README's pyramid, which has no base.
 pub fn pyramid() -> Mesh {
   base = [(0.0, 0.0), (2.0, 0.0), (2.0, 2.0), (0.0, 2.0)].map(((x, y)) => vec3(x, y, 0.0))

@@ -98,6 +98,17 @@ test "nor does rounding along a seam" (seed: u32, order: u16) {
   }
 }
 
+test "a seam on a fold doesn't warp a label" {
+  flat = grid([0.0, 2.0, 8.0, 8.0 + each(0.0, 1e-9, 1e-6), 16.0], [0.0, 1.0, 4.0]).mesh
+  folded = flat.vertices.map(at => vec3(min(at.x, 8.0), at.y, max(at.x - 8.0, 0.0)))
+  map = flatten.onto(mesh_of(folded, flat.faces), :square, corners: [0, 4, 14, 10])
+  for vertex, position in flat.vertices {
+    expect (point(map, vertex) - vec2(position.x / 16.0, position.y / 4.0)).length() < 1e-5
+  }
+
+  expect map.overall_stretch().is_near(1.458, 0.001)
+}
+
 // A seam's width, from 0.003 down to less than floats can show, or none at all.
 fn any_gap(edit rng: random.Rng) -> F64 {
   if rng.below(3) == 0 { 0.0 } else { 10.0.pow(-2.5 - 14.0 * rng.float()) }
