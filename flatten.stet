@@ -5,7 +5,6 @@ pub module
 import vectors { Vec2, Vec3 }
 import ./src/averages
 import ./src/border as borders { is_border_of }
-import ./src/corners as square_corners { are_placed, first_slip }
 import ./src/disk { Disk, disagree, is_wound_alike }
 import ./src/edges { Edges, are_branching_edges }
 import ./src/even { Patch }
@@ -14,6 +13,7 @@ import ./src/layout { Layout, follows_outline, goes_once_around, is_upright, sna
 import ./src/locator { Locator }
 import ./src/measures { face_area }
 import ./src/mesh as meshes
+import ./src/named_corners { are_placed, first_slip }
 import ./src/outline as outlines
 import ./src/pieces { piece_count }
 import ./src/refusal
@@ -27,7 +27,7 @@ pub type Face = meshes.Face
 pub type MeshError = meshes.MeshError
 pub type Topology = topologies.Topology
 pub type Outline = outlines.Outline
-pub type Corners = square_corners.Corners
+pub type Corners = named_corners.Corners
 pub type Refusal = refusal.Refusal
 pub type CornerError = refusal.CornerError
 pub type Split = splitting.Split

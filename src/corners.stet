@@ -1,20 +1,13 @@
-// Chooses the four border vertices that go to the square's corners, or checks the caller's choice.
+// Chooses the four border vertices that go to the square's corners, when the caller names none.
 // A place is an index into the border.
 import math { pi }
-import vectors { Vec2, Vec3, vec2 }
+import vectors { Vec3 }
 import ./disk { Disk }
+import ./ears { Ear, find_ears }
 import ./knots { Knots }
 import ./measures { breadth }
 import ./mesh { Face }
-import ./refusal { CornerError, Refusal }
-
-// The vertices for (0, 0), (1, 0), (1, 1) and (0, 1).
-pub type Corners = [Int; 4]
-
-// The places between the ends of a chord, if no other chord ends among them. With no corner in an
-// ear, its chord would lie along a side of the square, and the ear would collapse. There's an ear
-// on each side of any chord, so a corner in each ear keeps every chord off the sides.
-type Ear = List<Int>
+import ./refusal { Refusal }
 
 // A hair is this share of the patch's breadth. Errors of a millionth of a rectangle's shorter side
 // turn any longer edge by under 0.04 radians, which is too little for `cost` to take for a corner.
@@ -54,74 +47,12 @@ pub fn choose(disk: Disk, positions: [Vec3<F64>], faces: [Face], turns: [F64]) -
   best else panic("each ear has a candidate, and there are at least four")
 }
 
-// Returns the places of the vertices that the caller named.
-pub fn locate(named: Corners, disk: Disk, vertex_count: Size) -> [Int; 4] fails Refusal {
-  claim if succeeds {
-    every k in 0..4 { disk.border.get(result[k]) == named[k] }
-  }
-
-  claim if fails { fails :bad_corners(_) | :too_many_ears(_) }
-  claim if first_slip(named, disk.border, vertex_count) is some(first) {
-    fails :bad_corners(error) and error == first
-  } else {
-    never fails :bad_corners(:missing(_) | :off_border(_) | :repeated(_))
-  }
-
-  border = disk.border
-  var places = [0; 4]
-  for k, vertex in named {
-    if not (0 <= vertex < vertex_count) { fail :bad_corners(:missing(vertex)) }
-    places[k] = border.find(vertex) else fail :bad_corners(:off_border(vertex))
-    if named[k + 1..].has(vertex) { fail :bad_corners(:repeated(vertex)) }
-  }
-
-  var in_order = copy places
-  in_order.sort_by(place => (place - places[0]).floor_mod(border.size))
-  if in_order != places {
-    [a, b, c, d] = in_order
-    fail :bad_corners(:out_of_order([border[a], border[b], border[c], border[d]]))
-  }
-
-  for ear in find_ears(disk) {
-    if ear.any(place => places.has(place)) { continue }
-    (from, to) = ((ear[0] - 1).floor_mod(border.size), (ear[0] + ear.size) % border.size)
-    fail :bad_corners(:missed_ear(border[from], border[to]))
-  }
-
-  places
-}
-
-pub fn are_placed(named: Corners, points: [Vec2<F64>?]) -> Bool {
-  [a, b, c, d] = named
-  points[a] == vec2(0.0, 0.0)
-    and points[b] == vec2(1.0, 0.0)
-    and points[c] == vec2(1.0, 1.0)
-    and points[d] == vec2(0.0, 1.0)
-}
-
 fn reaches_every_ear(ear_count: Size, corners: [Int; 4], ear_at: [Int?]) -> Bool {
   for ear in 0..ear_count {
     if not corners.any(place => ear_at[place] == ear) { return false }
   }
 
   true
-}
-
-// Fails if there are more than the square has corners for.
-fn find_ears(disk: Disk) -> List<Ear> fails Refusal {
-  size = disk.border.size
-  chords = Set.of(disk.chords().flat_map(((a, b)) => [(a, b), (b, a)]))
-  var ends = chords.map(((a, _)) => a).sorted(), ears = List<Ear>()
-  ends.dedup()
-  for i, start in ends {
-    end = ends[(i + 1) % ends.size]
-    if chords.has((start, end)) {
-      ears.push(List.filled_by((end - start).floor_mod(size) - 1, k => (start + 1 + k) % size))
-    }
-  }
-
-  if ears.size > 4 { fail :too_many_ears(ears.size) }
-  ears
 }
 
 // The angle that the surface makes at each place. The border makes a knot's whole turn at one of
@@ -188,19 +119,4 @@ fn cost(corners: [Int; 4], angles: [F64], turns: [F64]) -> F64 {
   }
 
   total
-}
-
-// What's wrong with the first named vertex that doesn't exist, isn't on the border or is named
-// twice.
-pub spec fn first_slip(named: Corners, border: [Int], vertex_count: Int) -> CornerError? {
-  slip(named[0], named, border, vertex_count)
-    else slip(named[1], named, border, vertex_count)
-    else slip(named[2], named, border, vertex_count)
-    else slip(named[3], named, border, vertex_count)
-}
-
-spec fn slip(vertex: Int, named: Corners, border: [Int], vertex_count: Int) -> CornerError? {
-  if vertex < 0 or vertex >= vertex_count { return :missing(vertex) }
-  if not border.has(vertex) { return :off_border(vertex) }
-  if named.count(other => other == vertex) > 1 { :repeated(vertex) } else { none }
 }

@@ -2,10 +2,11 @@
 import math { tau }
 import vectors { Vec2, Vec3, vec2 }
 import ./border as borders { is_rotation }
-import ./corners { Corners, first_slip }
+import ./corners
 import ./disk { Disk }
 import ./measures { edge_length }
 import ./mesh { Face }
+import ./named_corners { Corners, first_slip }
 import ./refusal { Refusal }
 
 // The target fills the unit square, which runs from (0, 0) to (1, 1).
@@ -46,7 +47,7 @@ pub fn place_border(
     (:circle, some(_)) => fail :bad_corners(:on_circle)
     (:square, none) => around_square(border, lengths, corners.choose(disk, positions, faces, turns))
     (:square, some(vertices)) =>
-      around_square(border, lengths, corners.locate(vertices, disk, positions.size))
+      around_square(border, lengths, named_corners.locate(vertices, disk, positions.size))
   }
 }
 
