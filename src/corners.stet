@@ -4,14 +4,10 @@ import math { pi }
 import vectors { Vec3 }
 import ./disk { Disk }
 import ./ears { Ear, find_ears }
-import ./knots { Knots }
+import ./seams/knots { Hair, Knots }
 import ./measures { breadth }
 import ./mesh { Face }
 import ./refusal { Refusal }
-
-// A hair is this share of the patch's breadth. Errors of a millionth of a rectangle's shorter side
-// turn any longer edge by under 0.04 radians, which is too little for `cost` to take for a corner.
-const hair_share = 2e-4
 
 // Returns four places in order, with one in each ear. `turns` says how far around the border each
 // place is, from 0 to 1.
@@ -58,7 +54,7 @@ fn reaches_every_ear(ear_count: Size, corners: [Int; 4], ear_at: [Int?]) -> Bool
 // The angle that the surface makes at each place. The border makes a knot's whole turn at one of
 // its places, and none at the others.
 fn angles_at(border: [Int], positions: [Vec3<F64>], faces: [Face], ears: [Ear]) -> List<F64> {
-  knots = Knots.find(positions, faces, hair_share * breadth(positions, faces, border))
+  knots = Knots.find(positions, faces, Hair.turning.length(breadth(positions, faces, border)))
   sums = knots.angles(positions, faces)
   leaders = border.map(vertex => knots.leader(vertex))
 

@@ -1,10 +1,28 @@
 // Finds where a seam has left several vertices at one point, or a hair apart. Such a group is a
 // knot. Rounding may have turned its edges any way, so the angles beside them can't be trusted.
+//
+// The rest of this folder has each knot treated as one vertex. A plain map's weights are measured
+// on the shape from mending.stet, and then adjusted by ties.stet.
 import graph { UnionFind }
 import vectors { Vec3 }
 import extra/space { Bounds }
-import ./measures { corner_angle, least_length }
-import ./mesh { Face }
+import ../measures { corner_angle, least_length }
+import ../mesh { Face }
+
+// A hair is an edge that's short enough to be a seam's. How short depends on the job, and is a
+// share of the patch's breadth. Each row takes in the edges of the rows above it.
+pub table Hair | share: F64 {
+  // A seam this narrow would leave its faces too little room in the map, so it's always welded.
+  cramped      | 1e-8
+  // Rounding can part two vertices by this much, if each coordinate is off by up to a millionth of
+  // a rectangle's shorter side. Such a seam is only welded if rounding has tangled one.
+  rounding     | 1e-5
+  // Those errors turn any longer edge by under 0.04 radians, which is too little to be taken for a
+  // corner. So this is the hair for choosing corners.
+  turning      | 2e-4
+}
+
+pub fn Hair.length(self, breadth: F64) -> F64 { @share * breadth }
 
 // A face is a sliver if it's this many times as long as it's wide.
 pub const sliver_ratio = 30.0
@@ -17,8 +35,8 @@ pub type Knots { leaders: List<Size?> }
 
 // A knot is joined by edges no longer than a hair. One of them is the short edge of a sliver, since
 // small faces of a fair shape are just fine detail.
-pub fn Knots.find(positions: [Vec3<F64>], faces: [Face], hair: F64) -> Knots {
-  reach = max(hair, least_length)
+pub fn Knots.find(positions: [Vec3<F64>], faces: [Face], hair_length: F64) -> Knots {
+  reach = max(hair_length, least_length)
   var short = List<(F64, Int, Int)>(), on_slivers = List<Int>()
   for [a, b, c] in faces {
     for (from, to, tip) in [(a, b, c), (b, c, a), (c, a, b)] {
