@@ -4,10 +4,9 @@ import math { pi }
 import vectors { Vec3 }
 import ./disk { Disk }
 import ./ears { Ear, find_ears }
-import ./seams/knots { Hair, Knots }
-import ./measures { breadth }
 import ./mesh { Face }
 import ./refusal { Refusal }
+import ./seams/angles { border_angles }
 
 // Returns four places in order, with one in each ear. `turns` says how far around the border each
 // place is, from 0 to 1.
@@ -23,7 +22,7 @@ pub fn choose(disk: Disk, positions: [Vec3<F64>], faces: [Face], turns: [F64]) -
     for place in ear { ear_at[place] = number }
   }
 
-  angles = angles_at(disk.border, positions, faces, ears)
+  angles = border_angles(disk.border, positions, faces, ears)
   places = candidates(ears, angles, turns)
   var best: [Int; 4]? = none, least = F64.infinity()
   for a in 0..places.size {
@@ -49,42 +48,6 @@ fn reaches_every_ear(ear_count: Size, corners: [Int; 4], ear_at: [Int?]) -> Bool
   }
 
   true
-}
-
-// The angle that the surface makes at each place. The border makes a knot's whole turn at one of
-// its places, and none at the others.
-fn angles_at(border: [Int], positions: [Vec3<F64>], faces: [Face], ears: [Ear]) -> List<F64> {
-  knots = Knots.find(positions, faces, Hair.turning.length(breadth(positions, faces, border)))
-  sums = knots.angles(positions, faces)
-  leaders = border.map(vertex => knots.leader(vertex))
-
-  // An ear has to get a corner, so if it's only sharp at one knot, that knot turns inside the ear.
-  var preferred = Set<Int>()
-  for ear in ears {
-    sharp = ear.filter(place => sums[leaders[place]] < 0.75 * pi)
-    if sharp.all(place => leaders[place] == leaders[sharp[0]]) { preferred.extend(sharp) }
-  }
-
-  var angles = border.map(vertex => if knots.has(vertex) { pi } else { sums[vertex] })
-  in_knots = List.filled_by(border.size, place => place).filter(place => knots.has(border[place]))
-  for leader, places in in_knots.group_by(place => leaders[place]) {
-    var outward = Vec3<F64>.zero()
-    for place in places {
-      for neighbor in [place - 1, place + 1].map(next => next.floor_mod(border.size)) {
-        if leaders[neighbor] == leader { continue }
-        outward += (positions[border[place]] - positions[border[neighbor]]).normalize_or_zero()
-      }
-    }
-
-    // Otherwise it turns at the place that sticks out farthest.
-    tip = places.max_by(place => {
-      (preferred.has(place), (positions[border[place]] - positions[leader]).dot(outward))
-    }) else panic("a group isn't empty")
-
-    angles[tip] = sums[leader]
-  }
-
-  angles
 }
 
 // The few places that are worth trying: the sharpest of all, the sharpest in each ear, and some

@@ -2,7 +2,8 @@
 // knot. Rounding may have turned its edges any way, so the angles beside them can't be trusted.
 //
 // The rest of this folder has each knot treated as one vertex. A plain map's weights are measured
-// on the shape from mending.stet, and then adjusted by ties.stet.
+// on the shape from mending.stet, and then adjusted by ties.stet. The square's corners are chosen
+// by the angles from angles.stet.
 import graph { UnionFind }
 import vectors { Vec3 }
 import extra/space { Bounds }
