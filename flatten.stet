@@ -3,15 +3,14 @@
 pub module
 
 import vectors { Vec2, Vec3 }
-import ./src/averages
-import ./src/border as borders { is_border_of }
+import ./src/border { is_border_of }
 import ./src/disk { Disk, disagree, is_wound_alike }
+import ./src/draft { Draft, Points }
 import ./src/edges { Edges, are_branching_edges }
-import ./src/even { Patch }
+import ./src/even { even_out, figure }
 import ./src/frame { Frame }
-import ./src/layout { Layout, follows_outline, goes_once_around, is_upright, snap }
+import ./src/layout { Layout, follows_outline, goes_once_around, is_upright }
 import ./src/locator { Locator }
-import ./src/measures { face_area }
 import ./src/mesh as meshes
 import ./src/named_corners { are_placed, first_slip }
 import ./src/outline as outlines
@@ -20,7 +19,6 @@ import ./src/refusal
 import ./src/splitting
 import ./src/stretch { Distortion }
 import ./src/topology as topologies
-import ./src/weights
 
 pub type Mesh = meshes.Mesh
 pub type Face = meshes.Face
@@ -119,7 +117,7 @@ pub fn onto(mesh: Mesh, outline: Outline, kind: Kind = :plain, corners: Corners?
 
   draft = Draft.of(mesh, outline, corners)
   (frame, positions) = (draft.frame, draft.positions)
-  points = draft.points(mesh, outline, kind)
+  points = chosen_points(draft, kind)
   if corners is some(named) and not are_placed(named, points) {
     panic("a named vertex stays on its corner")
   }
@@ -135,41 +133,17 @@ pub fn onto(mesh: Mesh, outline: Outline, kind: Kind = :plain, corners: Corners?
   FlatMap { layout, frame, distortion, flat, surface: Locator.new(positions, mesh.faces) }
 }
 
-// The plain map, before it's checked for folds.
-data Draft { frame: Frame, positions: List<Vec3<F64>>, border: List<Int>, plain: List<Vec2<F64>?> }
-
-fn Draft.of(mesh: Mesh, outline: Outline, corners: Corners?) -> Draft fails Refusal {
-  disk = Disk.of(mesh)
-  frame = Frame.around(mesh)
-  positions = mesh.vertices.map(vertex => frame.local(vertex))
-  if mesh.faces.all(face => face_area(positions, face) == 0.0) { fail :no_area }
-  border = outlines.place_border(disk, positions, mesh.faces, outline, corners)
-
-  var points: List<Vec2<F64>?> = List.filled(positions.size, none)
-  for (vertex, point) in border { points[vertex] = point }
-  averages.solve(weights.mean_value(positions, mesh.faces, disk), edit points)
-
-  snapped = points.map(point => point.map(p => snap(p)))
-  order = border.map(placed => placed.0)
-  proof borders.any_start_will_do(mesh.faces, disk.border, order)
-  Draft { frame, positions, border: order, plain: snapped }
-}
-
-fn Draft.points(self, mesh: Mesh, outline: Outline, kind: Kind) -> List<Vec2<F64>?> {
+fn chosen_points(draft: Draft, kind: Kind) -> Points {
   match kind {
-    :plain => @plain
-    :even => @patch(mesh, outline).even_out(@plain)
+    :plain => draft.plain
+    :even => even_out(draft)
   }
-}
-
-fn Draft.patch(self, mesh: Mesh, outline: Outline) -> Patch {
-  Patch { positions: @positions, faces: mesh.faces, border: @border, outline }
 }
 
 // The overall stretch of the points that `onto` chooses, or none if it refuses them.
 spec fn chosen_figure(mesh: Mesh, outline: Outline, kind: Kind, corners: Corners?) -> F64? {
   draft = Draft.of(mesh, outline, corners) catch _ { return none }
-  draft.patch(mesh, outline).figure(draft.points(mesh, outline, kind))
+  figure(draft, chosen_points(draft, kind))
 }
 
 // Asking for an even map never loses a map, or makes its overall stretch worse.
