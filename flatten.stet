@@ -1,4 +1,5 @@
-// Maps a disk-shaped triangle mesh onto a circle or a square, without folds.
+// Maps a disk-shaped triangle mesh onto a circle or a square, without folds. Start with `onto`.
+// The types come first, then the calls, and last their helpers and the proofs that compare calls.
 
 pub module
 
@@ -55,16 +56,6 @@ pub data Spot {
 
 pub type Distance = F64 where it >= 0.0
 
-// Counts the pieces, borders and handles of any mesh. A vertex that no face uses isn't counted.
-pub fn topology(mesh: Mesh) -> Topology {
-  claim result.pieces == piece_count(mesh.faces)
-  claim any edges: List<(Int, Int)> {
-    are_branching_edges(mesh.faces, edges) and result.branching_edges == edges.size
-  }
-
-  topologies.count(mesh, Edges.of(mesh.faces))
-}
-
 // Spaces the mesh's border around the outline, and puts each inner vertex at a positive weighted
 // average of its neighbors. An even map lets the border slide along the outline, and never has more
 // overall stretch than the plain one.
@@ -73,6 +64,8 @@ pub fn topology(mesh: Mesh) -> Topology {
 // run counterclockwise as seen from the front. Without it, the package chooses them.
 pub fn onto(mesh: Mesh, outline: Outline, kind: Kind = :plain, corners: Corners? = none) -> FlatMap
     fails Refusal {
+  // The rules' numbers are those of NOTES.md.
+  // Rule 1: no face is flipped or collapsed, whether it's read by `points` or by `triangle`.
   claim if succeeds {
     every face in mesh.faces { is_upright(result.points(), face) }
   }
@@ -85,6 +78,29 @@ pub fn onto(mesh: Mesh, outline: Outline, kind: Kind = :plain, corners: Corners?
     }
   }
 
+  // Rule 2: the border is the mesh's own, lies on the outline, and goes once around in order.
+  claim if succeeds { is_border_of(mesh.faces, result.border()) }
+  claim if succeeds { follows_outline(result.points(), result.border(), outline) }
+  claim if succeeds { goes_once_around(result.points(), result.border()) }
+
+  // Rule 3: just the meshes that aren't disks are refused as such, with their counts. The first
+  // claim ties that to the `is_disk` that callers use. The second spells out a disk's counts,
+  // because `onto` calls `is_disk` too, and a slip there would leave the first one true.
+  claim (fails :not_a_disk(_)) == not topology(mesh).is_disk()
+  claim (fails :not_a_disk(_)) == (topology(mesh) != Topology { pieces: 1, borders: 1, handles: 0 })
+  claim if fails :not_a_disk(counts) { counts == topology(mesh) }
+
+  // Rules 1 and 3 need one piece with one front. These say so from the faces, and not the counts.
+  claim if succeeds { piece_count(mesh.faces) == 1 and is_wound_alike(mesh.faces) }
+  claim if fails :mixed_winding(one, other) { disagree(mesh.faces, one, other) }
+
+  // Rule 7: these say which points are returned, so that `even_is_no_worse` can compare two calls.
+  claim succeeds == (chosen_figure(mesh, outline, kind, corners) is not none)
+  claim if succeeds {
+    identical(some(result.overall_stretch()), chosen_figure(mesh, outline, kind, corners))
+  }
+
+  // Rule 8: each named vertex is on its corner, and the border starts from the first.
   claim if succeeds and corners is some([a, b, c, d]) {
     result.points()[a] == Vec2 { x: 0.0, y: 0.0 }
       and result.points()[b] == Vec2 { x: 1.0, y: 0.0 }
@@ -93,14 +109,8 @@ pub fn onto(mesh: Mesh, outline: Outline, kind: Kind = :plain, corners: Corners?
   }
 
   claim if succeeds and corners is some(named) { result.border()[0] == named[0] }
-  claim if succeeds { is_border_of(mesh.faces, result.border()) }
-  claim if succeeds { follows_outline(result.points(), result.border(), outline) }
-  claim if succeeds { goes_once_around(result.points(), result.border()) }
-  claim (fails :not_a_disk(_)) == not topology(mesh).is_disk()
-  claim (fails :not_a_disk(_)) == (topology(mesh) != Topology { pieces: 1, borders: 1, handles: 0 })
-  claim if fails :not_a_disk(counts) { counts == topology(mesh) }
-  claim if succeeds { piece_count(mesh.faces) == 1 and is_wound_alike(mesh.faces) }
-  claim if fails :mixed_winding(one, other) { disagree(mesh.faces, one, other) }
+
+  // The order of faults in named corners: only a vertex that's at fault is blamed, and the first.
   claim if corners is none { never fails :bad_corners(_) }
   claim if outline is :square and corners is some(named) and Disk.of(mesh) returns disk {
     if first_slip(named, disk.border, mesh.vertices.size) is some(slip) {
@@ -108,11 +118,6 @@ pub fn onto(mesh: Mesh, outline: Outline, kind: Kind = :plain, corners: Corners?
     } else {
       never fails :bad_corners(:missing(_) | :off_border(_) | :repeated(_))
     }
-  }
-
-  claim succeeds == (chosen_figure(mesh, outline, kind, corners) is not none)
-  claim if succeeds {
-    identical(some(result.overall_stretch()), chosen_figure(mesh, outline, kind, corners))
   }
 
   draft = Draft.of(mesh, outline, corners)
@@ -133,39 +138,14 @@ pub fn onto(mesh: Mesh, outline: Outline, kind: Kind = :plain, corners: Corners?
   FlatMap { layout, frame, distortion, flat, surface: Locator.new(positions, mesh.faces) }
 }
 
-fn chosen_points(draft: Draft, kind: Kind) -> Points {
-  match kind {
-    :plain => draft.plain
-    :even => even_out(draft)
-  }
-}
-
-// The overall stretch of the points that `onto` chooses, or none if it refuses them.
-spec fn chosen_figure(mesh: Mesh, outline: Outline, kind: Kind, corners: Corners?) -> F64? {
-  draft = Draft.of(mesh, outline, corners) catch _ { return none }
-  figure(draft, chosen_points(draft, kind))
-}
-
-// Asking for an even map never loses a map, or makes its overall stretch worse.
-pub proof fn even_is_no_worse(mesh: Mesh, outline: Outline, corners: Corners?) {
-  claim if onto(mesh, outline, :plain, corners) returns _
-      and onto(mesh, outline, :even, corners) fails _ {
-    false
+// Counts the pieces, borders and handles of any mesh. A vertex that no face uses isn't counted.
+pub fn topology(mesh: Mesh) -> Topology {
+  claim result.pieces == piece_count(mesh.faces)
+  claim any edges: List<(Int, Int)> {
+    are_branching_edges(mesh.faces, edges) and result.branching_edges == edges.size
   }
 
-  claim if onto(mesh, outline, :plain, corners) returns plain
-      and onto(mesh, outline, :even, corners) returns even {
-    even.overall_stretch() < plain.overall_stretch()
-      or identical(even.overall_stretch(), plain.overall_stretch())
-  }
-}
-
-// A fault in the mesh gets the same refusal whatever is named.
-pub proof fn mesh_faults_come_first(mesh: Mesh, outline: Outline, kind: Kind, corners: Corners) {
-  claim if onto(mesh, outline, kind) fails fault
-      and fault is :not_a_disk(_) | :mixed_winding(_, _) | :no_area {
-    onto(mesh, outline, kind, corners) fails same and same == fault
-  }
+  topologies.count(mesh, Edges.of(mesh.faces))
 }
 
 // Adds a vertex in the middle of each inner edge that joins two border vertices. The surface keeps
@@ -213,5 +193,40 @@ fn FlatMap.spot(self, face: Int, shares: [F64; 3]) -> Spot {
     weights: shares,
     flat: @flat.position(face, shares).xy(),
     position: @frame.mesh_position(@surface.position(face, shares)),
+  }
+}
+
+fn chosen_points(draft: Draft, kind: Kind) -> Points {
+  match kind {
+    :plain => draft.plain
+    :even => even_out(draft)
+  }
+}
+
+// The overall stretch of the points that `onto` chooses, or none if it refuses them.
+spec fn chosen_figure(mesh: Mesh, outline: Outline, kind: Kind, corners: Corners?) -> F64? {
+  draft = Draft.of(mesh, outline, corners) catch _ { return none }
+  figure(draft, chosen_points(draft, kind))
+}
+
+// Rule 7: asking for an even map never loses a map, or makes its overall stretch worse.
+pub proof fn even_is_no_worse(mesh: Mesh, outline: Outline, corners: Corners?) {
+  claim if onto(mesh, outline, :plain, corners) returns _
+      and onto(mesh, outline, :even, corners) fails _ {
+    false
+  }
+
+  claim if onto(mesh, outline, :plain, corners) returns plain
+      and onto(mesh, outline, :even, corners) returns even {
+    even.overall_stretch() < plain.overall_stretch()
+      or identical(even.overall_stretch(), plain.overall_stretch())
+  }
+}
+
+// A fault in the mesh gets the same refusal whatever is named.
+pub proof fn mesh_faults_come_first(mesh: Mesh, outline: Outline, kind: Kind, corners: Corners) {
+  claim if onto(mesh, outline, kind) fails fault
+      and fault is :not_a_disk(_) | :mixed_winding(_, _) | :no_area {
+    onto(mesh, outline, kind, corners) fails same and same == fault
   }
 }
