@@ -11,7 +11,7 @@ import ./src/edges { Edges, are_branching_edges }
 import ./src/even { even_out, figure }
 import ./src/frame { Frame }
 import ./src/layout { Layout, follows_outline, goes_once_around, is_upright }
-import ./src/locator { Locator }
+import ./src/locator { Barycentric, Locator }
 import ./src/mesh as meshes
 import ./src/named_corners { are_placed, first_slip }
 import ./src/outline as outlines
@@ -48,7 +48,7 @@ pub type FlatMap {
 // One point of the patch, with all of its addresses.
 pub data Spot {
   face: Int,
-  // The shares of the face's corners (barycentric coordinates), for blending normals or colors.
+  // The barycentric coordinates in that face, for blending its corners' normals or colors.
   weights: [F64; 3],
   flat: Vec2<F64>,
   position: Vec3<F64>,
@@ -175,24 +175,24 @@ pub fn FlatMap.scale(self) -> F64 { @frame.mesh_length(@distortion.scale) }
 // Returns the spot at a flat point, or none if that's off the map. To paint a margin, pass
 // `within`, and a point that's no farther off than that gets the nearest spot on the border.
 pub fn FlatMap.to_surface(self, flat: Vec2<F64>, within: Distance = 0.0) -> Spot? {
-  (face, shares) = try @flat.nearest(Vec3.of(flat, 0.0), within)
-  @spot(face, shares)
+  (face, barycentric) = try @flat.nearest(Vec3.of(flat, 0.0), within)
+  @spot(face, barycentric)
 }
 
 // Returns the spot of the surface that's nearest to a position, or none if that's farther away than
 // `within`, which is in the mesh's units. A spot's own position is found even if `within` is 0.
 pub fn FlatMap.to_flat(self, position: Vec3<F64>, within: Distance = F64.infinity()) -> Spot? {
   reach = @frame.local_length(within) + @frame.rounding
-  (face, shares) = try @surface.nearest(@frame.local(position), reach)
-  @spot(face, shares)
+  (face, barycentric) = try @surface.nearest(@frame.local(position), reach)
+  @spot(face, barycentric)
 }
 
-fn FlatMap.spot(self, face: Int, shares: [F64; 3]) -> Spot {
+fn FlatMap.spot(self, face: Int, barycentric: Barycentric) -> Spot {
   Spot {
     face,
-    weights: shares,
-    flat: @flat.position(face, shares).xy(),
-    position: @frame.mesh_position(@surface.position(face, shares)),
+    weights: barycentric,
+    flat: @flat.position(face, barycentric).xy(),
+    position: @frame.mesh_position(@surface.position(face, barycentric)),
   }
 }
 

@@ -7,6 +7,7 @@
 import math
 import vectors { Vec2, vec2 }
 
+// How hard a neighbor pulls on a vertex. That's all that a weight means in src/.
 pub type Weight = F64 where it > 0.0 and it.is_finite()
 
 // An edge, with the weight of each end in the other's average.
@@ -35,7 +36,12 @@ fn eliminate_all(links: [Link], points: [Vec2<F64>?]) -> List<Solved> {
 data Block { members: List<Int>, weights: List<F64>, hubs: List<Int> = [] }
 
 // What the given points add to an average: their total weight, and their weighted x and y.
-type Anchor = [F64; 3]
+type Anchor = [F64; anchor_size]
+
+const anchor_size = 3
+
+// A vertex's row in a front has a weight for each vertex of the front, and then its anchor.
+fn row_width(front_size: Size) -> Int { front_size + anchor_size }
 
 type System {
   blocks: List<Block> = [],
@@ -57,7 +63,7 @@ fn System.new(links: [Link], points: [Vec2<F64>?]) -> System {
   limit = hub_links(links.size)
   var system = System {
     blocks_of: List.filled(points.size, List<Int>()),
-    anchors: List.filled(points.size, [0.0; 3]),
+    anchors: List.filled(points.size, [0.0; anchor_size]),
     is_hub: link_counts.map(count => count > limit),
     queue: Queue { degrees: List.filled(points.size, none) },
     places: List.filled(points.size, none),
@@ -116,7 +122,7 @@ fn System.eliminate(edit self, vertex: Int) -> Solved {
   front.sort_by(member => not @is_pivot(member))
   pivots = front.count(member => @is_pivot(member))
   var rows = @assemble(front, absorbed)
-  width = front.size + 3
+  width = row_width(front.size)
   substitute(edit rows, front.size, pivots)
 
   var rest = Block { members: copy front[pivots..], weights: [] }
@@ -171,10 +177,9 @@ fn System.absorb_blocks(edit self, front: [Int]) -> List<Block> {
   inside.map(block => replace(edit @blocks[block], Block { members: [], weights: [] }))
 }
 
-// Adds up the blocks in a matrix. It has a row for each vertex of the front, which holds a weight
-// for each of them and then its anchor.
+// Adds up the blocks in a matrix, which has a row for each vertex of the front.
 fn System.assemble(edit self, front: [Int], blocks: [Block]) -> List<F64> {
-  width = front.size + 3
+  width = row_width(front.size)
   var rows = List.filled(front.size * width, 0.0)
   for place, member in front {
     @places[member] = place
@@ -212,7 +217,7 @@ fn System.close_front(edit self, front: [Int], pivots: Size) {
 // Substitutes each of the first `pivots` rows into the rows below it, and scales it to a total
 // weight of 1. A vertex's weight in its own average makes no difference, so it's never read.
 simd fn substitute(edit rows: [F64], size: Size, pivots: Size) {
-  width = size + 3
+  width = row_width(size)
   for place in 0..size {
     start = place * width
     for pivot in 0..min(place, pivots) {
@@ -225,6 +230,7 @@ simd fn substitute(edit rows: [F64], size: Size, pivots: Size) {
     }
 
     if place < pivots {
+      // The last term is the anchor's total weight.
       total = math.sum(rows[start + place + 1..start + size + 1])
       for edit weight in rows[start + place + 1..start + width] { weight /= total }
     }
@@ -242,10 +248,11 @@ data Solved { front: List<Int>, rows: List<F64> }
 
 fn Solved.place(self, edit points: [Vec2<F64>?]) {
   size = @front.size
-  width = size + 3
+  width = row_width(size)
   for pivot in reverse 0..@rows.size / width {
     row = @rows[pivot * width..(pivot + 1) * width]
-    var point = vec2(row[size + 1], row[size + 2])
+    [_, x, y] = row[size..] else panic("a row ends with an anchor")
+    var point = vec2(x, y)
     for place in pivot + 1..size {
       neighbor = points[@front[place]] else panic("vertices that were eliminated later are placed")
       point += neighbor.scale(row[place])

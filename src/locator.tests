@@ -11,9 +11,9 @@ test "a point in a sliver is found, however thin that is" (seed: u32, thinness: 
     + anywhere(edit rng).scale(0.1.powi(thinness % 20))
   triangle = [[a, b, c], [b, c, a], [c, a, b]][turn % 3]
   point = a.mix(b, rng.float()).mix(c, rng.float())
-  weights = nearest_weights(triangle, point)
-  expect weights.all(weight => 0.0 <= weight <= 1.0)
-  expect (mix(triangle, weights) - point).length() < 1e-14
+  barycentric = nearest_in(triangle, point)
+  expect barycentric.all(part => 0.0 <= part <= 1.0)
+  expect (mix(triangle, barycentric) - point).length() < 1e-14
 }
 
 test "a point beside a sliver goes to its nearest part" (seed: u32, thinness: u8, turn: u8) {
@@ -23,6 +23,6 @@ test "a point beside a sliver goes to its nearest part" (seed: u32, thinness: u8
     + anywhere(edit rng).scale(0.1.powi(thinness % 20))
   triangle = [[a, b, c], [b, c, a], [c, a, b]][turn % 3]
   point = anywhere(edit rng)
-  distance = (mix(triangle, nearest_weights(triangle, point)) - point).length()
+  distance = (mix(triangle, nearest_in(triangle, point)) - point).length()
   expect distance <= (shapes.closest_point_on_triangle(point, a, b, c) - point).length() + 1e-14
 }
