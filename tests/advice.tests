@@ -2,7 +2,7 @@
 import flatten { Corners, Face, FlatMap, Kind, Mesh, Outline }
 import random
 import vectors { Vec3, vec3 }
-import ./plain { plain_circle }
+import ./model_solve { model_circle }
 import ./samples { cells, revolved, round_label, tube, without_ears }
 
 fn refusal(mesh: Mesh, corners: Corners) -> Text {
@@ -59,7 +59,7 @@ test "doing once what a refusal says gets a usable map, wherever the corners are
 
   // The corners are in order, and may be bunched together anywhere along the border.
   var rng = random.new(seed), named = [0; 4]
-  border = plain_circle(mesh).keys()
+  border = model_circle(mesh).keys()
   var place = rng.below(border.size)
   widest_step = 1 + rng.below(border.size / 4)
   for edit vertex in named {

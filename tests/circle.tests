@@ -1,7 +1,7 @@
 import flatten { Mesh }
 import vectors { vec2, vec3 }
-import ./plain { plain_circle, plain_points, thinnest }
-import ./rules { expect_sound, point }
+import ./model_solve { model_circle, model_points, thinnest }
+import ./rules { expect_sound_plain, point }
 import ./samples { crumpled, joined, mesh_of, revolved, sheet }
 
 test "the border is spaced by length, from the circle's rightmost point" {
@@ -20,30 +20,30 @@ test "a patch that's already a flat circle keeps its shape" {
   }
 }
 
-test "a crumpled disk lies where the plain solve puts it" (seed: u16, steps: u8) {
-  expect_plain_answer(crumpled(seed, steps))
+test "a crumpled disk lies where the model puts it" (seed: u16, steps: u8) {
+  expect_model_answer(crumpled(seed, steps))
 }
 
 test "so does one whose thinnest face is about as high as a rounding error" {
-  expect_plain_answer(crumpled(0, 105))
+  expect_model_answer(crumpled(0, 105))
 }
 
-// Some crumpled disks are in effect long, thin tubes. One may only be refused if the plain solve
+// Some crumpled disks are in effect long, thin tubes. One may only be refused if the model
 // agrees that it has a face that's too thin for floats.
-fn expect_plain_answer(mesh: Mesh) {
-  expected = plain_points(mesh, plain_circle(mesh))
+fn expect_model_answer(mesh: Mesh) {
+  expected = model_points(mesh, model_circle(mesh))
   map = flatten.onto(mesh, :circle) catch :folded(_) {
     expect thinnest(mesh, expected) < 1e-14
     return
   }
 
-  expect_sound(mesh, map, :circle)
+  expect_sound_plain(mesh, map, :circle)
   for vertex, flat in expected { expect (point(map, vertex) - flat).length() < 1e-9 }
 }
 
 test "fine detail isn't taken for a seam, however small it is" {
   mesh = revolved(8, 30, ring => (2.0.pow(ring), 2.0.pow(ring - 2.0)))
-  expect_sound(mesh, flatten.onto(mesh, :circle), :circle)
+  expect_sound_plain(mesh, flatten.onto(mesh, :circle), :circle)
 }
 
 test "the mesh's units and position make no difference" {
@@ -60,16 +60,16 @@ test "a vertex that no face uses has no flat point" {
 }
 
 test "a face with no area on the surface gets some in the map" {
-  plain = sheet(4, 4, (x, y) => vec3(x, y, x * y))
-  [a, b, c] = plain.faces[each(0..32)]
-  var vertices = copy plain.vertices
+  whole = sheet(4, 4, (x, y) => vec3(x, y, x * y))
+  [a, b, c] = whole.faces[each(0..32)]
+  var vertices = copy whole.vertices
   vertices[a] = vertices[b].mix(vertices[c], each(0.0, 0.5, 1.0))
-  mesh = mesh_of(vertices, plain.faces)
-  expect_sound(mesh, flatten.onto(mesh, :circle), :circle)
+  mesh = mesh_of(vertices, whole.faces)
+  expect_sound_plain(mesh, flatten.onto(mesh, :circle), :circle)
 }
 
 test "a deep sock lies flat, and one that's too deep for floats is refused" {
   sock = revolved(12, 60, ring => (1.0, ring / 2.0))
-  expect_sound(sock, flatten.onto(sock, :circle), :circle)
+  expect_sound_plain(sock, flatten.onto(sock, :circle), :circle)
   expect flatten.onto(revolved(12, 120, ring => (1.0, ring / 2.0)), :circle) fails :folded(_)
 }

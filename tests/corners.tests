@@ -2,8 +2,8 @@
 import flatten { Corners, Face, FlatMap, Kind, Mesh, Outline, Topology }
 import random
 import vectors { Vec2, vec2, vec3 }
-import ./plain { plain_circle }
-import ./rules { even_beside_plain, expect_sound, expect_sound_even, point }
+import ./model_solve { model_circle }
+import ./rules { even_beside_plain, expect_sound_plain, expect_sound_map, point }
 import ./samples {
   cells, comb, crumpled, crumpled_for, head, joined, mesh_of, piled_up, pyramid, relisted, revolved,
   round_label, sheet, star, without_ears,
@@ -248,7 +248,7 @@ fn any_corners(border: [Int], seed: u16) -> Corners {
 
 fn expect_both_maps(mesh: Mesh, named: Corners) {
   map = flatten.onto(mesh, :square, corners: named)
-  expect_sound(mesh, map, :square)
+  expect_sound_plain(mesh, map, :square)
   expect corners_of(map) == named and map.border()[0] == named[0]
   expect corners_of(even_beside_plain(mesh, :square, named)) == named
 }
@@ -274,7 +274,7 @@ test "corners in order are refused just if an inner edge would lie along a side"
   choice: u16,
 ) {
   mesh = crumpled(seed, steps % 30, odds % 3)
-  border = plain_circle(mesh).keys()
+  border = model_circle(mesh).keys()
   if border.size < 4 { return }
   named = any_corners(border, choice)
   collapsed = edges_along_sides(mesh, border, named)
@@ -294,7 +294,7 @@ test "corners in order are refused just if an inner edge would lie along a side"
 
 test "any corners in order will do once the chords are split" (seed: u16, steps: u8, choice: u16) {
   mesh = crumpled_for(:square, seed, steps % 50)
-  expect_both_maps(mesh, any_corners(plain_circle(mesh).keys(), choice))
+  expect_both_maps(mesh, any_corners(model_circle(mesh).keys(), choice))
 }
 
 test "they will even if a side has no length" {
@@ -304,7 +304,7 @@ test "they will even if a side has no length" {
 
 fn expect_even_map(mesh: Mesh, named: Corners) {
   map = flatten.onto(mesh, :square, :even, named)
-  expect_sound_even(mesh, map, :square)
+  expect_sound_map(mesh, map, :square)
   expect corners_of(map) == named
 }
 
@@ -329,7 +329,7 @@ test "a patch whose vertices pile up gets its corners, if only in an even map" (
   choice: u16,
 ) {
   mesh = without_ears(piled_up(picks))
-  named = any_corners(plain_circle(mesh).keys(), choice)
+  named = any_corners(model_circle(mesh).keys(), choice)
   _ = flatten.onto(mesh, :square, corners: named) catch e {
     match e {
       :folded(_) => expect_even_map(mesh, named)

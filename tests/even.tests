@@ -1,7 +1,7 @@
 import flatten { FlatMap, Mesh, Outline }
 import vectors { vec2, vec3 }
-import ./plain as textbook { thinnest }
-import ./rules { enclosed_area, even_beside_plain, expect_sound_even, point }
+import ./model_solve { thinnest }
+import ./rules { enclosed_area, even_beside_plain, expect_sound_map, point }
 import ./samples {
   cells, comb, crumpled_for, head, jagged, mesh_of, piled_up, pyramid, relisted, revolved, sheet,
   tube, without_ears,
@@ -71,7 +71,7 @@ test "a finger is evened out, however it's listed" {
 fn even_in_place_of_folded(mesh: Mesh, outline: Outline) -> FlatMap {
   expect flatten.onto(mesh, outline) fails :folded(_)
   map = flatten.onto(mesh, outline, :even)
-  expect_sound_even(mesh, map, outline)
+  expect_sound_map(mesh, map, outline)
   map
 }
 

@@ -1,7 +1,7 @@
 import flatten { Kind, Mesh, Outline, Topology }
 import random
 import vectors { Vec3, vec3 }
-import ./rules { expect_sound }
+import ./rules { expect_sound_plain }
 import ./samples { crumpled, joined, mesh_of, piled_up, revolved, sheet, star, torus_faces, tube }
 
 fn answer(mesh: Mesh, outline: Outline, kind: Kind = :plain) -> Text {
@@ -38,7 +38,7 @@ test "a patch whose vertices pile up isn't refused, unless it has no area" (
   }
 
   map = flatten.onto(mesh, outline)
-  expect_sound(mesh, map, outline)
+  expect_sound_plain(mesh, map, outline)
   expect map.stretches().all(stretch => 0.0 <= stretch.least <= stretch.most < F64.infinity())
 }
 
@@ -71,7 +71,7 @@ fn expect_winding_checked(disk: Mesh, is_turned: [Bool]) {
 
   mesh = mesh_of(disk.vertices, faces)
   if is_turned.all(turned => turned == is_turned[0]) {
-    expect_sound(mesh, flatten.onto(mesh, :circle), :circle)
+    expect_sound_plain(mesh, flatten.onto(mesh, :circle), :circle)
     return
   }
 
@@ -110,9 +110,9 @@ fn comb(length: Size) -> Mesh {
 
 test "a flat comb with long teeth is too squeezed on the square, and still fits the circle" {
   (short, long) = (flatten.split_chords(comb(5)).mesh, flatten.split_chords(comb(12)).mesh)
-  expect_sound(short, flatten.onto(short, :square), :square)
+  expect_sound_plain(short, flatten.onto(short, :square), :square)
   expect flatten.onto(long, :square) fails :folded(_)
-  expect_sound(long, flatten.onto(long, :circle), :circle)
+  expect_sound_plain(long, flatten.onto(long, :circle), :circle)
 }
 
 test "an even map has the plain one's other refusals" {

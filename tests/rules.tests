@@ -34,7 +34,9 @@ fn expect_unfolded(mesh: Mesh, map: FlatMap, outline: Outline) {
   expect turns.is_near(1.0, 1e-9)
 }
 
-pub fn expect_sound_even(mesh: Mesh, map: FlatMap, outline: Outline) {
+// For a map of either kind: no folds, a border in order on the outline, and inner vertices that are
+// positive averages.
+pub fn expect_sound_map(mesh: Mesh, map: FlatMap, outline: Outline) {
   expect_unfolded(mesh, map, outline)
   var rings = List.filled(mesh.vertices.size, List<Vec2<F64>>())
   for [a, b, c] in mesh.faces {
@@ -58,7 +60,7 @@ pub fn expect_sound_even(mesh: Mesh, map: FlatMap, outline: Outline) {
 pub fn even_beside_plain(mesh: Mesh, outline: Outline, corners: Corners? = none) -> FlatMap {
   plain = flatten.onto(mesh, outline, :plain, corners)
   even = flatten.onto(mesh, outline, :even, corners)
-  expect_sound_even(mesh, even, outline)
+  expect_sound_map(mesh, even, outline)
   expect even.overall_stretch() <= plain.overall_stretch()
   expect even.overall_stretch() < plain.overall_stretch() or even.points() == plain.points()
   expect even.points().map(flat => flat is none) == plain.points().map(flat => flat is none)
@@ -78,9 +80,10 @@ pub fn enclosed_area(map: FlatMap) -> F64 {
   math.sum_of_pairs(points, points[1..] + points[..1], (from, to) => from.cross(to) / 2.0)
 }
 
-// For the plain map of a patch whose seams, if it has any, have no width.
-pub fn expect_sound(mesh: Mesh, map: FlatMap, outline: Outline) {
-  expect_sound_even(mesh, map, outline)
+// For the plain map of a patch whose seams, if it has any, have no width. It also checks the
+// border's spacing and the mean value weights.
+pub fn expect_sound_plain(mesh: Mesh, map: FlatMap, outline: Outline) {
+  expect_sound_map(mesh, map, outline)
   expect_spaced_by_length(mesh, map, outline)
   piles = lowest_in_pile(mesh)
   on_border = Set.of(map.border().map(vertex => piles[vertex]))

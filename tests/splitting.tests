@@ -1,6 +1,6 @@
 import flatten { Face, Mesh }
 import vectors { Vec3, vec3 }
-import ./rules { expect_sound }
+import ./rules { expect_sound_plain }
 import ./samples { crumpled, joined, mesh_of, revolved, star }
 
 fn area_vector(mesh: Mesh, face: Face) -> Vec3<F64> {
@@ -11,7 +11,7 @@ fn area_vector(mesh: Mesh, face: Face) -> Vec3<F64> {
 test "a star with too many ears fits the square once it's split" {
   split = flatten.split_chords(star(40))
   expect split.mesh.vertices.size == 81 + 40 and split.mesh.faces.size == 160
-  expect_sound(split.mesh, flatten.onto(split.mesh, :square), :square)
+  expect_sound_plain(split.mesh, flatten.onto(split.mesh, :square), :square)
 }
 
 test "a mesh with no chords is left alone" {
@@ -48,6 +48,6 @@ test "a split mesh has the same shape, and fits the square" (seed: u16, steps: u
   if flatten.onto(mesh, :circle).border().size == 3 {
     expect flatten.onto(split.mesh, :square) fails :three_vertex_border
   } else {
-    expect_sound(split.mesh, flatten.onto(split.mesh, :square), :square)
+    expect_sound_plain(split.mesh, flatten.onto(split.mesh, :square), :square)
   }
 }

@@ -1,8 +1,8 @@
 import flatten { Mesh }
 import random
 import vectors { vec2, vec3 }
-import ./plain { plain_circle, plain_points }
-import ./rules { expect_sound, point }
+import ./model_solve { model_circle, model_points }
+import ./rules { expect_sound_plain, point }
 import ./samples { crumpled, crumpled_for, grid_faces, joined, mesh_of, revolved, sheet, star }
 
 test "a flat rectangle is just scaled, however long it is" {
@@ -18,31 +18,31 @@ test "a flat rectangle is just scaled, however long it is" {
 test "a round border is cut into four equal sides" {
   mesh = revolved(64, 3, ring => (ring, ring * ring))
   map = flatten.onto(mesh, :square)
-  expect_sound(mesh, map, :square)
+  expect_sound_plain(mesh, map, :square)
   corners = [0, 16, 32, 48].map(place => point(map, map.border()[place]))
   expect corners == [vec2(0.0, 0.0), vec2(1.0, 0.0), vec2(1.0, 1.0), vec2(0.0, 1.0)]
 }
 
 test "an ear gets a corner even if it's blunt and others are sharp" {
-  plain = sheet(6, 6, (x, y) => vec3(x, y, 0.0))
-  mesh = mesh_of(plain.vertices + [vec3(0.4, -0.001, 0.0)], plain.faces + [[3, 2, 49]])
+  whole = sheet(6, 6, (x, y) => vec3(x, y, 0.0))
+  mesh = mesh_of(whole.vertices + [vec3(0.4, -0.001, 0.0)], whole.faces + [[3, 2, 49]])
   map = flatten.onto(mesh, :square)
-  expect_sound(mesh, map, :square)
+  expect_sound_plain(mesh, map, :square)
   expect (point(map, 49) - vec2(0.5, 0.5)).abs() == vec2(0.5, 0.5)
 }
 
 test "a patch that can't fit the square is refused, and still fits the circle" {
   expect flatten.onto(joined([[0, 1, 2]]), :square) fails :three_vertex_border
-  expect_sound(star(4), flatten.onto(star(4), :square), :square)
+  expect_sound_plain(star(4), flatten.onto(star(4), :square), :square)
   expect flatten.onto(star(5), :square) fails :too_many_ears(5)
-  expect_sound(star(5), flatten.onto(star(5), :circle), :circle)
+  expect_sound_plain(star(5), flatten.onto(star(5), :circle), :circle)
 }
 
-test "a crumpled disk lies where the plain solve puts it, given its border" (seed: u16, steps: u8) {
+test "a crumpled disk lies where the model puts it, given its border" (seed: u16, steps: u8) {
   mesh = crumpled_for(:square, seed, steps % 50)
   map = flatten.onto(mesh, :square)
-  expect_sound(mesh, map, :square)
-  expected = plain_points(mesh, Map.of(map.border(), vertex => (vertex, point(map, vertex))))
+  expect_sound_plain(mesh, map, :square)
+  expected = model_points(mesh, Map.of(map.border(), vertex => (vertex, point(map, vertex))))
   for vertex, flat in expected { expect (point(map, vertex) - flat).length() < 1e-9 }
 }
 
@@ -53,16 +53,16 @@ test "each side of a bent, uneven patch is spaced by its own lengths" {
   map = flatten.onto(mesh, :square)
   expect (point(map, 1) - vec2(0.25, 0.0)).length() < 1e-15
   expect (point(map, 7) - vec2(0.5, 1.0)).length() < 1e-15
-  expect_sound(mesh, map, :square)
+  expect_sound_plain(mesh, map, :square)
 }
 
 test "a face with no area on the surface gets some in the square" {
-  plain = sheet(4, 4, (x, y) => vec3(x, y, x * y))
-  [a, b, c] = plain.faces[each(0..32)]
-  var vertices = copy plain.vertices
+  whole = sheet(4, 4, (x, y) => vec3(x, y, x * y))
+  [a, b, c] = whole.faces[each(0..32)]
+  var vertices = copy whole.vertices
   vertices[a] = vertices[b].mix(vertices[c], each(0.0, 0.5, 1.0))
-  mesh = mesh_of(vertices, plain.faces)
-  expect_sound(mesh, flatten.onto(mesh, :square), :square)
+  mesh = mesh_of(vertices, whole.faces)
+  expect_sound_plain(mesh, flatten.onto(mesh, :square), :square)
 }
 
 test "the square is only refused if no choice of corners would do" (
@@ -77,12 +77,12 @@ test "the square is only refused if no choice of corners would do" (
     return
   }
 
-  expect_sound(mesh, map, :square)
+  expect_sound_plain(mesh, map, :square)
 }
 
 // Tries every four border vertices, for a choice that leaves no inner edge along a side.
 fn has_usable_corners(mesh: Mesh) -> Bool {
-  border = plain_circle(mesh).keys()
+  border = model_circle(mesh).keys()
   size = border.size
   chords = mesh.faces
     .flat_map(([a, b, c]) => [(a, b), (b, c), (c, a)])

@@ -1,6 +1,6 @@
 import flatten { Face, Topology }
 import random
-import ./plain_counts { plain_counts, sides }
+import ./model_counts { model_counts, sides }
 import ./samples { crumpled, grid_faces, joined, moebius_faces, torus_faces }
 
 fn counts(faces: [Face]) -> Text { "{flatten.topology(joined(faces))}" }
@@ -211,9 +211,9 @@ test "so is a generated mesh on seven" (picks: List<u8>) {
   expect flatten.topology(joined(faces)).is_disk() == is_disk_by_definition(faces)
 }
 
-test "every mesh on five vertices has the counts that a plain count finds" {
+test "every mesh on five vertices has the counts that the model finds" {
   for faces in five_vertex_meshes() {
-    expect flatten.topology(joined(faces)) == plain_counts(faces)
+    expect flatten.topology(joined(faces)) == model_counts(faces)
   }
 }
 
@@ -224,7 +224,7 @@ test "so does a heap of faces that may repeat, wound at random" (seed: u32, size
     [vertices[0], vertices[1], vertices[2]]
   })
 
-  expect flatten.topology(joined(faces)) == plain_counts(faces)
+  expect flatten.topology(joined(faces)) == model_counts(faces)
 }
 
 // Gluing border edges together makes handles and twists, and gluing other edges makes branches.
@@ -248,7 +248,7 @@ fn tangled(seed: u16, steps: Size, merges: Size) -> List<Face> {
 
 test "so does a disk that has been glued to itself" (seed: u16, steps: u8, merges: u8) {
   faces = tangled(seed, 10 + steps % 30, merges % 8)
-  expect flatten.topology(joined(faces)) == plain_counts(faces)
+  expect flatten.topology(joined(faces)) == model_counts(faces)
 }
 
 test "those tangles have every kind of fault" {

@@ -1,8 +1,8 @@
-// A slow, plain count of a mesh's parts. It floods pieces and walks along borders, where the
+// A slow model that counts a mesh's parts. It floods pieces and walks along borders, where the
 // package merges sets.
 import flatten { Face, Topology }
 
-pub fn plain_counts(faces: [Face]) -> Topology {
+pub fn model_counts(faces: [Face]) -> Topology {
   all = List.filled_by(faces.size, face => face)
   var counts = Topology { pieces: 0, borders: 0, handles: 0 }
   for piece in groups(faces, all, none) {

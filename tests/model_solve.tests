@@ -1,10 +1,10 @@
-// A slow, plain version of the solve, from the textbook.
+// A slow model of the plain map's solve, from the textbook. It shares no code with the package.
 import flatten { Mesh }
 import math { tau }
 import vectors { Vec2, vec2 }
 
 // Spaces the border around the circle by length, from its vertex with the lowest index.
-pub fn plain_circle(mesh: Mesh) -> Map<Int, Vec2<F64>> {
+pub fn model_circle(mesh: Mesh) -> Map<Int, Vec2<F64>> {
   sides = Set.of(mesh.faces.flat_map(([a, b, c]) => [(a, b), (b, c), (c, a)]))
   next = Map.of_pairs(sides.keys().filter(((a, b)) => not sides.has((b, a))))
   var vertex = next.keys().min() else panic("no border"), distances = Map<Int, F64>(), total = 0.0
@@ -22,7 +22,7 @@ pub fn plain_circle(mesh: Mesh) -> Map<Int, Vec2<F64>> {
 }
 
 // Given the border's points, puts each other vertex at its mean value average.
-pub fn plain_points(mesh: Mesh, border: Map<Int, Vec2<F64>>) -> List<Vec2<F64>> {
+pub fn model_points(mesh: Mesh, border: Map<Int, Vec2<F64>>) -> List<Vec2<F64>> {
   size = mesh.vertices.size
   var rows = List.filled(size, List.filled(size + 2, 0.0))
   for [a, b, c] in mesh.faces {
