@@ -1,14 +1,10 @@
 // A caller who does what a refusal or README.md says has to end up with a map that's of some use.
-import flatten { Corners, Face, FlatMap, Kind, Mesh, Outline }
+import flatten { Face, FlatMap, Kind, Mesh, Outline }
 import random
 import vectors { Vec3, vec3 }
-import ./model_solve { model_circle }
+import ./answers { refusal_text }
+import ./faces { border_of }
 import ./samples { cells, revolved, round_label, tube, without_ears }
-
-fn refusal(mesh: Mesh, corners: Corners) -> Text {
-  _ = flatten.onto(mesh, :square, corners: corners) catch e { return "{e}" }
-  "flattened"
-}
 
 const split_then_even = "call split_chords and then ask for the even map"
 const even_or_cut = "ask for the even map, or cut the patch shorter if that's what was refused"
@@ -17,11 +13,11 @@ test "a round label is sent to split_chords, and on to the even map" {
   mesh = round_label(1000, List.filled_by(998, i => [0, i + 1, i + 2]))
   named = [625, 875, 125, 375]
   expect flatten.onto(mesh, :square, corners: named) fails :bad_corners(:missed_ear(0, 2))
-  expect refusal(mesh, named).contains(split_then_even)
+  expect refusal_text(mesh, :square, corners: named)?.contains(split_then_even) == true
 
   split = without_ears(mesh)
   expect flatten.onto(split, :square, corners: named) fails :folded(0)
-  expect refusal(split, named).contains(even_or_cut)
+  expect refusal_text(split, :square, corners: named)?.contains(even_or_cut) == true
   expect flatten.onto(split, :square, :even, named).overall_stretch() <= 1.2
 }
 
@@ -36,14 +32,14 @@ test "so is one with many ears" {
 
   (mesh, named) = (round_label(1024, faces), [640, 896, 128, 384])
   expect flatten.onto(mesh, :square, corners: named) fails :too_many_ears(512)
-  expect refusal(mesh, named).contains(split_then_even)
+  expect refusal_text(mesh, :square, corners: named)?.contains(split_then_even) == true
   expect flatten.onto(without_ears(mesh), :square, :even, named).overall_stretch() <= 1.6
 }
 
 test "a strip with its corners at one end is sent to the even map" {
   (mesh, named) = (without_ears(cells(100, 2, (_, _) => true)), [1, 203, 202, 0])
   expect flatten.onto(mesh, :square, corners: named) fails :folded(_)
-  expect refusal(mesh, named).contains(even_or_cut)
+  expect refusal_text(mesh, :square, corners: named)?.contains(even_or_cut) == true
   expect flatten.onto(mesh, :square, :even, named).overall_stretch() <= 12.0
 }
 
@@ -59,7 +55,7 @@ test "doing once what a refusal says gets a usable map, wherever the corners are
 
   // The corners are in order, and may be bunched together anywhere along the border.
   var rng = random.new(seed), named = [0; 4]
-  border = model_circle(mesh).keys()
+  border = border_of(mesh.faces)
   var place = rng.below(border.size)
   widest_step = 1 + rng.below(border.size / 4)
   for edit vertex in named {
@@ -67,8 +63,7 @@ test "doing once what a refusal says gets a usable map, wherever the corners are
     vertex = border[place % border.size]
   }
 
-  advice = refusal(mesh, named)
-  if advice == "flattened" { return }
+  advice = refusal_text(mesh, :square, corners: named) else return
   advised = if advice.contains("split_chords") { without_ears(mesh) } else { mesh }
   kind: Kind = if advice.contains("even map") { :even } else { :plain }
   expect flatten.onto(advised, :square, kind, named).overall_stretch() < 20.0

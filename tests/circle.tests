@@ -1,7 +1,8 @@
 import flatten { Mesh }
 import vectors { vec2, vec3 }
+import ./answers { point }
 import ./model_solve { model_circle, model_points, thinnest }
-import ./rules { expect_sound_plain, point }
+import ./rules { expect_sound_plain }
 import ./samples { crumpled, joined, mesh_of, revolved, sheet }
 
 test "the border is spaced by length, from the circle's rightmost point" {

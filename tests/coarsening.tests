@@ -1,16 +1,16 @@
 import flatten { Mesh }
 import ../src/coarsening { Level }
-import ./model_solve { model_circle }
+import ./faces { border_of }
 import ./samples { crumpled, mesh_of, revolved, tube }
 
 fn checked_levels(mesh: Mesh) -> List<Level> {
-  border = model_circle(mesh)
+  border = border_of(mesh.faces)
   is_inner = List.filled_by(mesh.vertices.size, vertex => not border.has(vertex))
   levels = coarsening.levels(mesh.faces, is_inner, mesh.vertices)
   expect levels[0].faces == mesh.faces
   for number, level in levels {
     coarse = mesh_of(mesh.vertices, level.faces)
-    expect flatten.topology(coarse).is_disk() and model_circle(coarse) == border
+    expect flatten.topology(coarse).is_disk() and border_of(coarse.faces) == border
     merged = Set.of(level.merges.map(merge => merge.vertex))
     expect level.faces.all(face => face.count(vertex => merged.has(vertex)) <= 1)
     match levels.get(number + 1) {

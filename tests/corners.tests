@@ -1,12 +1,13 @@
 // Maps whose corners the caller names.
 import flatten { Corners, Face, FlatMap, Kind, Mesh, Outline, Topology }
 import random
-import vectors { Vec2, vec2, vec3 }
-import ./model_solve { model_circle }
-import ./rules { even_beside_plain, expect_sound_plain, expect_sound_map, point }
+import vectors { vec2, vec3 }
+import ./answers { corners_of, point, refusal_text }
+import ./faces { all_sides, border_of }
+import ./rules { even_beside_plain, expect_sound_map, expect_sound_plain }
 import ./samples {
   cells, comb, crumpled, crumpled_for, head, joined, mesh_of, piled_up, pyramid, relisted, revolved,
-  round_label, sheet, star, without_ears,
+  round_label, sheet, without_ears,
 }
 
 // The mesh as it is for order 0, and otherwise shuffled, with the same positions.
@@ -25,13 +26,6 @@ fn vertex_at(mesh: Mesh, x: Int, y: Int) -> Int {
 
 fn corners_at(mesh: Mesh, positions: [(Int, Int)]) -> Corners {
   four(positions.map(((x, y)) => vertex_at(mesh, x, y)))
-}
-
-// The vertices that are exactly on the square's corners.
-fn corners_of(map: FlatMap) -> Corners {
-  four([vec2(0.0, 0.0), vec2(1.0, 0.0), vec2(1.0, 1.0), vec2(0.0, 1.0)].map(corner => {
-    map.points().find(corner) else panic("no vertex is on {corner}")
-  }))
 }
 
 fn is_at(map: FlatMap, vertex: Int, x: F64, y: F64) -> Bool {
@@ -145,16 +139,12 @@ test "a slip is refused with the vertex that's at fault" (order: u16, kind: Kind
   )
 }
 
-fn answer(mesh: Mesh, named: Corners, outline: Outline = :square) -> Text {
-  _ = flatten.onto(mesh, outline, corners: named) catch e { return "{e}" }
-  "flattened"
-}
-
 test "of several slips, the earliest in the list is reported" {
-  expect answer(hexagon(), [1, 8, 0, 5]) == "vertex 8 is named as a corner, but doesn't exist"
-  expect answer(hexagon(), each([1, 0, 8, 5], [0, 0, 2, 2], [5, 4, 3, 0]))
+  expect refusal_text(hexagon(), :square, corners: [1, 8, 0, 5])
+    == "vertex 8 is named as a corner, but doesn't exist"
+  expect refusal_text(hexagon(), :square, corners: each([1, 0, 8, 5], [0, 0, 2, 2], [5, 4, 3, 0]))
     == "vertex 0 is named as a corner, but isn't on the border"
-  expect answer(hexagon(), each([2, 2, 8, 0], [2, 1, 1, 2], [2, 0, 2, 5]))
+  expect refusal_text(hexagon(), :square, corners: each([2, 2, 8, 0], [2, 1, 1, 2], [2, 0, 2, 5]))
     == "vertex 2 is named twice, but can only be on one corner"
 }
 
@@ -166,9 +156,9 @@ test "a border of three vertices can't be named without a slip" {
 
 test "corners that run clockwise or cross are refused, with the order that would do" {
   named = each([4, 2, 1, 5], [4, 2, 5, 1], [4, 1, 2, 5], [4, 1, 5, 2], [4, 5, 2, 1])
-  expect answer(hexagon(), named)
+  expect refusal_text(hexagon(), :square, corners: named)
     == "the corners have to be named counterclockwise along the border, as in 4, 5, 1, 2"
-  expect answer(hexagon(), [4, 5, 1, 2]) == "flattened"
+  expect refusal_text(hexagon(), :square, corners: [4, 5, 1, 2]) is none
 }
 
 test "the faces say which way is counterclockwise" {
@@ -181,7 +171,7 @@ test "the faces say which way is counterclockwise" {
 }
 
 test "corners are refused on the circle" {
-  expect answer(hexagon(), each([1, 2, 4, 5], [99; 4]), :circle)
+  expect refusal_text(hexagon(), :circle, corners: each([1, 2, 4, 5], [99; 4]))
     == "the circle has no corners: name none, or use the square"
 }
 
@@ -212,7 +202,7 @@ test "an ear with no corner is refused, until the chords are split" {
   named = each([0, 15, 84, 68], [0, 33, 84, 68], [0, 15, 33, 68], [0, 8, 84, 68])
   kind = each(Kind.all)
   expect flatten.onto(label(), :square, kind, named) fails :bad_corners(:missed_ear(15, 33))
-  expect answer(label(), named)
+  expect refusal_text(label(), :square, corners: named)
     == "the ear between vertices 15 and 33 needs a corner: name one there, or call split_chords and then ask for the even map"
   expect corners_of(flatten.onto(without_ears(label()), :square, kind, named)) == named
 }
@@ -255,7 +245,7 @@ fn expect_both_maps(mesh: Mesh, named: Corners) {
 
 // The inner edges whose two ends would be on the same side of the square, in both directions.
 fn edges_along_sides(mesh: Mesh, border: [Int], named: Corners) -> List<(Int, Int)> {
-  edges = mesh.faces.flat_map(([a, b, c]) => [(a, b), (b, c), (c, a)])
+  edges = all_sides(mesh.faces)
   var found = List<(Int, Int)>(), side = List<Int>()
   for vertex in border + border {
     side.push(vertex)
@@ -274,7 +264,7 @@ test "corners in order are refused just if an inner edge would lie along a side"
   choice: u16,
 ) {
   mesh = crumpled(seed, steps % 30, odds % 3)
-  border = model_circle(mesh).keys()
+  border = border_of(mesh.faces)
   if border.size < 4 { return }
   named = any_corners(border, choice)
   collapsed = edges_along_sides(mesh, border, named)
@@ -294,7 +284,7 @@ test "corners in order are refused just if an inner edge would lie along a side"
 
 test "any corners in order will do once the chords are split" (seed: u16, steps: u8, choice: u16) {
   mesh = crumpled_for(:square, seed, steps % 50)
-  expect_both_maps(mesh, any_corners(model_circle(mesh).keys(), choice))
+  expect_both_maps(mesh, any_corners(border_of(mesh.faces), choice))
 }
 
 test "they will even if a side has no length" {
@@ -329,7 +319,7 @@ test "a patch whose vertices pile up gets its corners, if only in an even map" (
   choice: u16,
 ) {
   mesh = without_ears(piled_up(picks))
-  named = any_corners(model_circle(mesh).keys(), choice)
+  named = any_corners(border_of(mesh.faces), choice)
   _ = flatten.onto(mesh, :square, corners: named) catch e {
     match e {
       :folded(_) => expect_even_map(mesh, named)

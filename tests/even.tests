@@ -1,7 +1,8 @@
 import flatten { FlatMap, Mesh, Outline }
 import vectors { vec2, vec3 }
+import ./answers { corners_of, point }
 import ./model_solve { thinnest }
-import ./rules { enclosed_area, even_beside_plain, expect_sound_map, point }
+import ./rules { enclosed_area, even_beside_plain, expect_sound_map }
 import ./samples {
   cells, comb, crumpled_for, head, jagged, mesh_of, piled_up, pyramid, relisted, revolved, sheet,
   tube, without_ears,
@@ -115,8 +116,7 @@ fn expect_even_comb(seed: u16) {
   mesh = relisted(without_ears(comb(10)), seed)
   map = even_beside_plain(mesh, :square)
   unit = (mesh.vertices.map(vertex => vertex.x).max() else panic("there are vertices")) / 22.0
-  teeth = map.border()
-    .filter(vertex => point(map, vertex).map(x => x.round()) == point(map, vertex))
+  teeth = corners_of(map)
     .filter(vertex => mesh.vertices[vertex].y > 0.0)
     .map(vertex => ((mesh.vertices[vertex].x / unit - 1.0) / 4.0).round())
     .sorted()

@@ -2,7 +2,7 @@ import flatten { Mesh, Outline }
 import random
 import vectors { vec2, vec3 }
 import extra/space/shapes
-import ./rules { point }
+import ./answers { point }
 import ./samples { crumpled, mesh_of, revolved, sheet }
 
 // 4 by 2, and standing upright at y = 10.

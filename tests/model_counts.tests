@@ -1,6 +1,7 @@
 // A slow model that counts a mesh's parts. It floods pieces and walks along borders, where the
 // package merges sets.
 import flatten { Face, Topology }
+import ./faces { all_sides, sides }
 
 pub fn model_counts(faces: [Face]) -> Topology {
   all = List.filled_by(faces.size, face => face)
@@ -16,14 +17,10 @@ pub fn model_counts(faces: [Face]) -> Topology {
     counts.handles += (lost - twists) / 2
   }
 
-  edges = Set.of(faces.flat_map(face => sides(face).map(((a, b)) => (min(a, b), max(a, b)))))
+  edges = Set.of(all_sides(faces).map(((a, b)) => (min(a, b), max(a, b))))
   counts.branching_edges = edges.count(((a, b)) => faces.count(f => f.has(a) and f.has(b)) > 2)
   counts.pinched_vertices = vertices(faces, all).count(vertex => fan_count(faces, all, vertex) > 1)
   counts
-}
-
-pub fn sides(face: Face) -> List<(Int, Int)> {
-  [(face[0], face[1]), (face[1], face[2]), (face[2], face[0])]
 }
 
 fn vertices(faces: [Face], among: [Int]) -> List<Int> {

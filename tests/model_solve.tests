@@ -2,22 +2,20 @@
 import flatten { Mesh }
 import math { tau }
 import vectors { Vec2, vec2 }
+import ./faces { border_of }
 
 // Spaces the border around the circle by length, from its vertex with the lowest index.
 pub fn model_circle(mesh: Mesh) -> Map<Int, Vec2<F64>> {
-  sides = Set.of(mesh.faces.flat_map(([a, b, c]) => [(a, b), (b, c), (c, a)]))
-  next = Map.of_pairs(sides.keys().filter(((a, b)) => not sides.has((b, a))))
-  var vertex = next.keys().min() else panic("no border"), distances = Map<Int, F64>(), total = 0.0
-  while not distances.has(vertex) {
+  border = border_of(mesh.faces)
+  var distances = Map<Int, F64>(), total = 0.0
+  for place, vertex in border {
     distances[vertex] = total
-    following = next.get(vertex) else panic("the border is broken")
-    total += (mesh.vertices[following] - mesh.vertices[vertex]).length()
-    vertex = following
+    total += (mesh.vertices[border[(place + 1) % border.size]] - mesh.vertices[vertex]).length()
   }
 
-  Map.of_pairs(distances.map((each_vertex, distance) => {
+  Map.of_pairs(distances.map((vertex, distance) => {
     angle = tau * distance / total
-    (each_vertex, vec2(1.0 + angle.cos(), 1.0 + angle.sin()).scale(0.5))
+    (vertex, vec2(1.0 + angle.cos(), 1.0 + angle.sin()).scale(0.5))
   }))
 }
 

@@ -1,27 +1,24 @@
 import flatten { Kind, Mesh, Outline, Topology }
 import random
 import vectors { Vec3, vec3 }
+import ./answers { refusal_text }
 import ./rules { expect_sound_plain }
 import ./samples { crumpled, joined, mesh_of, piled_up, revolved, sheet, star, torus_faces, tube }
 
-fn answer(mesh: Mesh, outline: Outline, kind: Kind = :plain) -> Text {
-  _ = flatten.onto(mesh, outline, kind) catch e { return "{e}" }
-  "flattened"
-}
-
 test "each refusal says what's wrong" {
-  expect answer(joined(torus_faces()[1..]), each(Outline.all))
+  expect refusal_text(joined(torus_faces()[1..]), each(Outline.all))
     == "the mesh isn't a disk: it has 1 piece, 1 border, 1 handle"
-  expect answer(joined([[0, 1, 2], [0, 3, 2]]), :circle)
+  expect refusal_text(joined([[0, 1, 2], [0, 3, 2]]), :circle)
     == "faces 0 and 1 are wound in opposite directions"
-  expect answer(sheet(1, 1, (x, _) => vec3(x, 0.0, 0.0)), :circle) == "the patch has no area"
-  expect answer(joined([[0, 1, 2]]), :square)
+  expect refusal_text(sheet(1, 1, (x, _) => vec3(x, 0.0, 0.0)), :circle) == "the patch has no area"
+  expect refusal_text(joined([[0, 1, 2]]), :square)
     == "a border of three vertices can't reach the square's four corners"
-  expect answer(star(6), :square)
+  expect refusal_text(star(6), :square)
     == "the patch has 6 ears, and the square only fits four: call split_chords and then ask for the even map"
-  expect answer(revolved(6, 99, ring => (1.0, ring)), :circle).ends_with(
-    " is squeezed too small for flat coordinates to hold: ask for the even map, or cut the patch shorter if that's what was refused"
-  )
+  expect refusal_text(revolved(6, 99, ring => (1.0, ring)), :circle) is some(text)
+    and text.ends_with(
+      " is squeezed too small for flat coordinates to hold: ask for the even map, or cut the patch shorter if that's what was refused"
+    )
 }
 
 test "a patch whose vertices pile up isn't refused, unless it has no area" (
@@ -124,7 +121,7 @@ test "an even map has the plain one's other refusals" {
     star(6),
   )
   outline = each(Outline.all)
-  expect answer(mesh, outline, :even) == answer(mesh, outline)
+  expect refusal_text(mesh, outline, :even) == refusal_text(mesh, outline)
 }
 
 test "both maps refuse a comb that still has its ears, and a finger with no tip" {

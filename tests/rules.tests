@@ -3,26 +3,22 @@ import flatten { Corners, FlatMap, Mesh, Outline }
 import graph { UnionFind }
 import math { tau }
 import vectors { Vec2, Vec3, vec2 }
-
-pub fn point(map: FlatMap, vertex: Int) -> Vec2<F64> {
-  map.points()[vertex] else panic("vertex {vertex} has no flat point")
-}
+import ./answers { corners_of, point, square_corners }
+import ./faces { all_sides, border_sides }
 
 fn expect_unfolded(mesh: Mesh, map: FlatMap, outline: Outline) {
-  var sides = Set<(Int, Int)>()
   for [a, b, c] in mesh.faces {
-    sides.extend([(a, b), (b, c), (c, a)])
     (p, q, r) = (point(map, a), point(map, b), point(map, c))
     expect math.exact_dot([p.x, -q.x, q.x, -r.x, r.x, -p.x], [q.y, p.y, r.y, q.y, p.y, r.y]) > 0.0
   }
 
-  rim = sides.filter(((a, b)) => not sides.has((b, a)))
+  rim = Set.of(border_sides(mesh.faces))
   border = map.border()
   expect border.size == rim.size
   var turns = 0.0
   for i, vertex in border {
     next = border[(i + 1) % border.size]
-    expect sides.has((vertex, next)) and not sides.has((next, vertex))
+    expect rim.has((vertex, next))
     (from, to) = (point(map, vertex) - vec2(0.5, 0.5), point(map, next) - vec2(0.5, 0.5))
     turns += from.cross(to).atan2(from.dot(to)).floor_mod(tau) / tau
     match outline {
@@ -39,11 +35,7 @@ fn expect_unfolded(mesh: Mesh, map: FlatMap, outline: Outline) {
 pub fn expect_sound_map(mesh: Mesh, map: FlatMap, outline: Outline) {
   expect_unfolded(mesh, map, outline)
   var rings = List.filled(mesh.vertices.size, List<Vec2<F64>>())
-  for [a, b, c] in mesh.faces {
-    for (from, to) in [(a, b), (b, c), (c, a)] {
-      rings[from].push(point(map, to) - point(map, from))
-    }
-  }
+  for (from, to) in all_sides(mesh.faces) { rings[from].push(point(map, to) - point(map, from)) }
 
   // Some positive weights balance a vertex just if it has neighbors on both sides of each one's
   // line.
@@ -65,11 +57,7 @@ pub fn even_beside_plain(mesh: Mesh, outline: Outline, corners: Corners? = none)
   expect even.overall_stretch() < plain.overall_stretch() or even.points() == plain.points()
   expect even.points().map(flat => flat is none) == plain.points().map(flat => flat is none)
   expect even.border() == plain.border()
-  for vertex in plain.border() {
-    flat = point(plain, vertex)
-    if flat.map(x => x.round()) == flat { expect point(even, vertex) == flat }
-  }
-
+  if outline is :square { expect corners_of(even) == corners_of(plain) }
   expect point(even, even.border()[0]) == point(plain, plain.border()[0])
   expect enclosed_area(even) >= 0.95 * enclosed_area(plain)
   even
@@ -111,10 +99,8 @@ pub fn expect_sound_plain(mesh: Mesh, map: FlatMap, outline: Outline) {
 // For each vertex, the lowest that it's joined to by edges of no length.
 fn lowest_in_pile(mesh: Mesh) -> List<Size> {
   var piles = UnionFind.new()
-  for [a, b, c] in mesh.faces {
-    for (from, to) in [(a, b), (b, c), (c, a)] {
-      if mesh.vertices[from] == mesh.vertices[to] { _ = piles.union(from, to) }
-    }
+  for (from, to) in all_sides(mesh.faces) {
+    if mesh.vertices[from] == mesh.vertices[to] { _ = piles.union(from, to) }
   }
 
   piles.labels(mesh.vertices.size)
@@ -129,16 +115,13 @@ fn expect_spaced_by_length(mesh: Mesh, map: FlatMap, outline: Outline) {
 
   // A border with no length at all is spaced evenly.
   least = if lengths.all(length => length == 0.0) { 1.0 } else { 1e-6 * math.sum(lengths) }
-  starts: List<Vec2<F64>> = match outline {
-    :circle => [vec2(1.0, 0.5)]
-    :square => [vec2(0.0, 0.0), vec2(1.0, 0.0), vec2(1.0, 1.0), vec2(0.0, 1.0)]
+  places: List<Int> = match outline {
+    :circle => [0]
+    :square => corners_of(map).filter_map(vertex => border.find(vertex))
   }
 
-  places = starts.map(start => {
-    border.find_where(vertex => point(map, vertex) == start) else panic("nothing is at {start}")
-  })
-
   expect places[0] == 0 and places.is_sorted()
+  if outline is :circle { expect point(map, border[0]) == vec2(1.0, 0.5) }
   for run, first in places {
     end = places.get(run + 1) else border.size
     total = math.sum_of(lengths[first..end], length => max(length, least))
@@ -146,7 +129,7 @@ fn expect_spaced_by_length(mesh: Mesh, map: FlatMap, outline: Outline) {
       share = math.sum_of(lengths[first..i], length => max(length, least)) / total
       expected = match outline {
         :circle => vec2(1.0 + (tau * share).cos(), 1.0 + (tau * share).sin()).scale(0.5)
-        :square => starts[run].mix(starts[(run + 1) % 4], share)
+        :square => square_corners[run].mix(square_corners[(run + 1) % 4], share)
       }
 
       expect (point(map, border[i]) - expected).length() < 1e-14

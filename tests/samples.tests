@@ -3,6 +3,7 @@ import flatten { Face, Mesh, Outline }
 import math { tau }
 import random
 import vectors { Vec3, vec3 }
+import ./faces { border_sides }
 
 pub fn mesh_of(vertices: [Vec3<F64>], faces: [Face]) -> Mesh {
   Mesh.new(vertices, faces) catch e { panic("a sample is malformed: {e}") }
@@ -91,8 +92,7 @@ pub fn crumpled(seed: u16, steps: Size, closing_odds: Size = 2) -> Mesh {
 pub fn crumpled_for(outline: Outline, seed: u16, steps: Size) -> Mesh {
   var mesh = crumpled(seed, steps)
   if outline is :circle { return mesh }
-  all = Set.of(mesh.faces.flat_map(([a, b, c]) => [(a, b), (b, c), (c, a)]))
-  if all.keys().filter(((a, b)) => not all.has((b, a))) is [(a, b), _, _] {
+  if border_sides(mesh.faces) is [(a, b), _, _] {
     mesh = mesh_of(mesh.vertices + [vec3(0.5, 0.5, 0.5)], mesh.faces + [[b, a, mesh.vertices.size]])
   }
 

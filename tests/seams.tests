@@ -2,7 +2,8 @@
 import flatten { Corners, Face, FlatMap, Kind, Mesh }
 import random
 import vectors { vec2, vec3 }
-import ./rules { even_beside_plain, point }
+import ./answers { corners_of, point }
+import ./rules { even_beside_plain }
 import ./samples { grid_faces, mesh_of, relisted }
 
 // A rectangle at z = 0, with its own corners counterclockwise from (0, 0).
@@ -181,14 +182,10 @@ test "it is where rounding flips a stray vertex's sliver, or tangles some knots 
   _ = seamed(:lines, 1277416887).rounded(1e-7, 1277416887).in_order(404).expect_just_scaled()
 }
 
-// The vertices that the package chooses for the square's corners.
-fn Label.chosen_corners(self, kind: Kind = :plain) -> List<Int> {
-  map = flatten.onto(@mesh, :square, kind)
-  map.border().filter(vertex => point(map, vertex).map(x => x.round()) == point(map, vertex))
-}
-
 fn Label.expect_own_corners(self) {
-  for kind in Kind.all { expect @chosen_corners(kind).sorted() == @corners.sorted() }
+  for kind in Kind.all {
+    expect corners_of(flatten.onto(@mesh, :square, kind)).sorted() == @corners.sorted()
+  }
 }
 
 fn stitched() -> Label {
@@ -218,7 +215,7 @@ test "any rectangle keeps its corners, with errors of up to a millionth of its s
   width = [0.04, 4.0, 16.0, 400.0][shape % 4]
   error = any_error(pick) * min(width, 4.0)
   exact = seamed(seams, seed, width).in_order(order)
-  chosen = exact.rounded(error, seed, lift: error).chosen_corners()
+  chosen = corners_of(flatten.onto(exact.rounded(error, seed, lift: error).mesh, :square))
 
   // Of the vertices at a corner, the errors may bring any to the front.
   at = exact.mesh.vertices
@@ -234,7 +231,8 @@ test "a long one does if one chord makes both of its ears, and cuts through a co
   whole = grid([0.0, 0.0, 2000.0, 4000.0], [0.0, 2.0, 4.0, 4.0])
   faces = whole.mesh.faces.filter(face => face[0] != 2) + [[2, 3, 6], [3, 7, 6]]
   label = Label { mesh: mesh_of(whole.mesh.vertices, faces), corners: whole.corners }
-  chosen = label.rounded(4e-6, seed).chosen_corners().map(vertex => whole.mesh.vertices[vertex])
+  map = flatten.onto(label.rounded(4e-6, seed).mesh, :square)
+  chosen = corners_of(map).map(vertex => whole.mesh.vertices[vertex])
   expect label.corners.all(own => chosen.has(whole.mesh.vertices[own]))
 }
 

@@ -3,7 +3,8 @@ import flatten { FlatMap, Kind, Mesh, Outline, Spot }
 import random
 import vectors { Vec2, Vec3, vec2, vec3 }
 import extra/space/shapes
-import ./rules { point }
+import ./answers { point }
+import ./faces { sides }
 import ./samples { crumpled_for, mesh_of, piled_up, revolved, sheet }
 
 type Shape = hill | crumple | pile | sock
@@ -222,12 +223,11 @@ test "a position is found again on a patch of the smallest floats, or of the lar
 // The most surface length for a flat length, among the faces within rounding of a flat point.
 fn magnification(mesh: Mesh, map: FlatMap, spot: Spot) -> F64 {
   var most = map.stretches()[spot.face].most
-  for face in 0..mesh.faces.size {
-    [a, b, c] = map.triangle(face)
-    if [(a, b), (b, c), (c, a)].any(
-      ((from, to)) => distance_to_edge(spot.flat, from, to) <= flat_rounding
-    ) {
-      most = max(most, map.stretches()[face].most)
+  for face, corners in mesh.faces {
+    for (from, to) in sides(corners) {
+      if distance_to_edge(spot.flat, point(map, from), point(map, to)) <= flat_rounding {
+        most = max(most, map.stretches()[face].most)
+      }
     }
   }
 

@@ -1,8 +1,10 @@
 import flatten { Mesh }
 import random
 import vectors { vec2, vec3 }
-import ./model_solve { model_circle, model_points }
-import ./rules { expect_sound_plain, point }
+import ./answers { corners_of, point }
+import ./faces { all_sides, border_of }
+import ./model_solve { model_points }
+import ./rules { expect_sound_plain }
 import ./samples { crumpled, crumpled_for, grid_faces, joined, mesh_of, revolved, sheet, star }
 
 test "a flat rectangle is just scaled, however long it is" {
@@ -19,8 +21,7 @@ test "a round border is cut into four equal sides" {
   mesh = revolved(64, 3, ring => (ring, ring * ring))
   map = flatten.onto(mesh, :square)
   expect_sound_plain(mesh, map, :square)
-  corners = [0, 16, 32, 48].map(place => point(map, map.border()[place]))
-  expect corners == [vec2(0.0, 0.0), vec2(1.0, 0.0), vec2(1.0, 1.0), vec2(0.0, 1.0)]
+  expect corners_of(map)[..] == [0, 16, 32, 48].map(place => map.border()[place])
 }
 
 test "an ear gets a corner even if it's blunt and others are sharp" {
@@ -28,7 +29,7 @@ test "an ear gets a corner even if it's blunt and others are sharp" {
   mesh = mesh_of(whole.vertices + [vec3(0.4, -0.001, 0.0)], whole.faces + [[3, 2, 49]])
   map = flatten.onto(mesh, :square)
   expect_sound_plain(mesh, map, :square)
-  expect (point(map, 49) - vec2(0.5, 0.5)).abs() == vec2(0.5, 0.5)
+  expect corners_of(map).has(49)
 }
 
 test "a patch that can't fit the square is refused, and still fits the circle" {
@@ -82,10 +83,9 @@ test "the square is only refused if no choice of corners would do" (
 
 // Tries every four border vertices, for a choice that leaves no inner edge along a side.
 fn has_usable_corners(mesh: Mesh) -> Bool {
-  border = model_circle(mesh).keys()
+  border = border_of(mesh.faces)
   size = border.size
-  chords = mesh.faces
-    .flat_map(([a, b, c]) => [(a, b), (b, c), (c, a)])
+  chords = all_sides(mesh.faces)
     .filter_map(((a, b)) => (try border.find(a), try border.find(b)))
     .filter(((i, j)) => j != (i + 1) % size)
 
@@ -139,9 +139,6 @@ test "a rectangle keeps its own corners, whichever of its edges have no length" 
 
   mesh = mesh_of(vertices, grid_faces(xs.size - 1, ys.size - 1, (x, y) => y * xs.size + x))
   map = flatten.onto(mesh, :square)
-  corners = map.border()
-    .filter(vertex => (point(map, vertex) - vec2(0.5, 0.5)).abs() == vec2(0.5, 0.5))
-    .map(vertex => (vertices[vertex].x, vertices[vertex].y))
-
+  corners = corners_of(map).map(vertex => (vertices[vertex].x, vertices[vertex].y))
   expect [(0.0, 0.0), (length, 0.0), (length, 1.0), (0.0, 1.0)].all(own => corners.has(own))
 }

@@ -1,6 +1,7 @@
 import flatten { Face, Topology }
 import random
-import ./model_counts { model_counts, sides }
+import ./faces { all_sides, border_sides }
+import ./model_counts { model_counts }
 import ./samples { crumpled, grid_faces, joined, moebius_faces, torus_faces }
 
 fn counts(faces: [Face]) -> Text { "{flatten.topology(joined(faces))}" }
@@ -43,10 +44,7 @@ fn Sheet.faces(self, first_vertex: Int) -> List<Face> {
   var faces = grid_faces(13, 6, (x, y) => first_vertex + 14 * y + x)
   grid = copy faces
   if @is_closed {
-    all = Set.of(grid.flat_map(face => sides(face)))
-    for (a, b) in all {
-      if not all.has((b, a)) { faces.push([b, a, first_vertex + 119]) }
-    }
+    for (a, b) in border_sides(grid) { faces.push([b, a, first_vertex + 119]) }
   }
 
   for i, surgery in @surgeries {
@@ -156,9 +154,7 @@ test "so is each mix of three parts on one piece, open or closed" {
 fn is_disk_by_definition(faces: [Face]) -> Bool {
   vertices = Set.of(faces.flat_map(face => copy face[..])).keys()
   var faces_at = Map<(Int, Int), Int>()
-  for [a, b, c] in faces {
-    for (p, q) in [(a, b), (b, c), (c, a)] { faces_at.increment((min(p, q), max(p, q))) }
-  }
+  for (a, b) in all_sides(faces) { faces_at.increment((min(a, b), max(a, b))) }
 
   faces_at.all((_, count) => count <= 2)
     and faces_at.any((_, count) => count == 1)
@@ -231,7 +227,7 @@ test "so does a heap of faces that may repeat, wound at random" (seed: u32, size
 fn tangled(seed: u16, steps: Size, merges: Size) -> List<Face> {
   var rng = random.new(seed), faces = copy crumpled(seed, steps, 0).faces
   for _ in 0..merges {
-    var edges = faces.flat_map(face => sides(face))
+    var edges = all_sides(faces)
     rim = edges.filter(((a, b)) => faces.count(face => face.has(a) and face.has(b)) == 1)
     if rim.size > 0 and rng.below(4) > 0 { edges = rim }
     (a, b) = edges[rng.below(edges.size)]
