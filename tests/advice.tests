@@ -4,7 +4,7 @@ import random
 import vectors { Vec3, vec3 }
 import ./answers { refusal_text }
 import ./faces { border_of }
-import ./samples { cells, revolved, round_label, tube, without_ears }
+import ./samples { cells, round_label, tube, without_ears }
 
 const split_then_even = "call split_chords and then ask for the even map"
 const even_or_cut = "ask for the even map, or cut the patch shorter if that's what was refused"
@@ -75,11 +75,6 @@ fn usable_map(mesh: Mesh, outline: Outline) -> FlatMap {
   if plain.overall_stretch() > 2.0 { flatten.onto(mesh, outline, :even) } else { plain }
 }
 
-// A tube of radius 1, closed by a flat fan at z = 0.
-fn cup(length: F64, rows: Size) -> Mesh {
-  revolved(16, rows + 1, ring => (1.0, max(ring - 1.0, 0.0) * length / F64(rows)))
-}
-
 fn comes_home(map: FlatMap, position: Vec3<F64>, within: F64) -> Bool {
   map.to_flat(position) is some(spot)
     and map.to_surface(spot.flat) is some(home)
@@ -87,15 +82,15 @@ fn comes_home(map: FlatMap, position: Vec3<F64>, within: F64) -> Bool {
 }
 
 test "close rings spoil a cup's plain map, which is still returned unless it's folded" {
-  expect flatten.onto(cup(2.0, 5), :circle).overall_stretch().to_fixed(1) == "1.9"
-  expect flatten.onto(cup(2.0, 100), :circle).overall_stretch().to_fixed(0) == "883"
-  expect flatten.onto(cup(3.0, 1000), :circle) fails :folded(_)
+  expect flatten.onto(tube(2, rows: 5), :circle).overall_stretch().to_fixed(1) == "1.9"
+  expect flatten.onto(tube(2, rows: 100), :circle).overall_stretch().to_fixed(0) == "883"
+  expect flatten.onto(tube(3, rows: 1000), :circle) fails :folded(_)
 }
 
 test "README's example gets a usable map of a cup with close rings" {
   set_time_limit(120s)
-  (length, rows, limit) = each((2.0, 100, 1.3), (3.0, 1000, 1.4), (10.0, 250, 2.0))
-  map = usable_map(cup(length, rows), :circle)
+  (length, rows, limit) = each((2, 100, 1.3), (3, 1000, 1.4), (10, 250, 2.0))
+  map = usable_map(tube(length, rows: rows), :circle)
   expect map.overall_stretch() <= limit
   expect comes_home(map, vec3(0.3, 0.3, 0.0), 1e-9)
 }

@@ -3,7 +3,7 @@ import vectors { vec2, vec3 }
 import ./answers { point }
 import ./model_solve { model_circle, model_points, thinnest }
 import ./rules { expect_sound_plain }
-import ./samples { crumpled, joined, mesh_of, revolved, sheet }
+import ./samples { crumpled, joined, mesh_of, revolved, sheet, sheet_with_collapsed_face }
 
 test "the border is spaced by length, from the circle's rightmost point" {
   // The sides are 3, 5 and 4 long, so the corners are at 0, 90 and 240 degrees.
@@ -61,11 +61,7 @@ test "a vertex that no face uses has no flat point" {
 }
 
 test "a face with no area on the surface gets some in the map" {
-  whole = sheet(4, 4, (x, y) => vec3(x, y, x * y))
-  [a, b, c] = whole.faces[each(0..32)]
-  var vertices = copy whole.vertices
-  vertices[a] = vertices[b].mix(vertices[c], each(0.0, 0.5, 1.0))
-  mesh = mesh_of(vertices, whole.faces)
+  mesh = sheet_with_collapsed_face(each(0..32), each(0.0, 0.5, 1.0))
   expect_sound_plain(mesh, flatten.onto(mesh, :circle), :circle)
 }
 

@@ -6,13 +6,8 @@ import ./answers { corners_of, point, refusal_text }
 import ./faces { all_sides, border_of }
 import ./rules { even_beside_plain, expect_sound_map, expect_sound_plain }
 import ./samples {
-  cells, comb, crumpled, crumpled_for, head, joined, mesh_of, piled_up, pyramid, relisted, revolved,
-  round_label, sheet, without_ears,
-}
-
-// The mesh as it is for order 0, and otherwise shuffled, with the same positions.
-fn in_order(order: u16, mesh: Mesh) -> Mesh {
-  if order == 0 { mesh } else { relisted(mesh, order, decades: 0.0) }
+  Shuffled, cells, comb, crumpled, crumpled_for, head, joined, mesh_of, piled_up, pyramid, revolved,
+  round_label, sheet, shuffled, without_ears,
 }
 
 fn four(vertices: [Int]) -> Corners {
@@ -40,17 +35,8 @@ fn hexagon() -> Mesh {
   mesh_of(wheel.vertices + [vec3(2.0, 2.0, 0.0)], wheel.faces)
 }
 
-// The index in a shuffled hexagon of one of the original's vertices.
-fn moved(mesh: Mesh, vertex: Int) -> Int {
-  mesh.vertices.find(hexagon().vertices[vertex]) else panic("it's the same hexagon")
-}
-
-fn all_moved(mesh: Mesh, named: Corners) -> Corners {
-  four(named.map(vertex => moved(mesh, vertex)))
-}
-
 test "a label is upright, however it's listed" (order: u16) {
-  mesh = in_order(order, label())
+  mesh = shuffled(label(), order).mesh
   named = corners_at(mesh, [(0, 0), (16, 0), (16, 4), (0, 4)])
   map = flatten.onto(mesh, :square, corners: named)
   expect corners_of(map) == named
@@ -62,7 +48,7 @@ test "a label is upright, however it's listed" (order: u16) {
 }
 
 test "a label is turned, however it's listed" (order: u16) {
-  mesh = in_order(order, label())
+  mesh = shuffled(label(), order).mesh
   named = corners_at(mesh, [(16, 0), (16, 4), (0, 4), (0, 0)])
   map = flatten.onto(mesh, :square, corners: named)
   expect corners_of(map) == named
@@ -76,29 +62,29 @@ test "a label is turned, however it's listed" (order: u16) {
 }
 
 test "a hexagon's sides are spaced by length" (order: u16) {
-  mesh = in_order(order, hexagon())
-  named = all_moved(mesh, [1, 2, 4, 5])
+  listing = shuffled(hexagon(), order)
+  (mesh, named) = (listing.mesh, listing.corners([1, 2, 4, 5]))
   map = flatten.onto(mesh, :square, corners: named)
   expect corners_of(map) == named
-  expect is_at(map, moved(mesh, 3), 1.0, 0.5)
-  expect is_at(map, moved(mesh, 6), 0.0, 0.5)
-  expect is_at(map, moved(mesh, 0), 0.5, 0.5)
+  expect is_at(map, listing.indexes[3], 1.0, 0.5)
+  expect is_at(map, listing.indexes[6], 0.0, 0.5)
+  expect is_at(map, listing.indexes[0], 0.5, 0.5)
 }
 
 test "its corners needn't be evenly spread" (order: u16) {
-  mesh = in_order(order, hexagon())
-  named = all_moved(mesh, [1, 2, 3, 4])
+  listing = shuffled(hexagon(), order)
+  (mesh, named) = (listing.mesh, listing.corners([1, 2, 3, 4]))
   map = flatten.onto(mesh, :square, corners: named)
   expect corners_of(map) == named
-  expect is_at(map, moved(mesh, 5), 0.0, 2.0 / 3.0)
-  expect is_at(map, moved(mesh, 6), 0.0, 1.0 / 3.0)
-  expect is_at(map, moved(mesh, 0), 1.0 / 3.0, 0.5)
+  expect is_at(map, listing.indexes[5], 0.0, 2.0 / 3.0)
+  expect is_at(map, listing.indexes[6], 0.0, 1.0 / 3.0)
+  expect is_at(map, listing.indexes[0], 1.0 / 3.0, 0.5)
   expect map.overall_stretch().to_fixed(5) == "1.56295"
   expect even_beside_plain(mesh, :square, named).overall_stretch() <= 1.35
 }
 
 test "the short comb reaches 2.7 with named corners" (order: u16) {
-  mesh = without_ears(in_order(order, comb(10)))
+  mesh = without_ears(shuffled(comb(10), order).mesh)
   named = corners_at(mesh, [(0, 12), (22, 12), (14, 12), (8, 12)])
   map = even_beside_plain(mesh, :square, named)
   expect corners_of(map) == named
@@ -114,7 +100,7 @@ fn expect_same_when_named(mesh: Mesh, kind: Kind) {
 }
 
 test "naming the package's own choice gives exactly its map" {
-  expect_same_when_named(in_order(each(0, 1, 2), each(pyramid(), head())), each(Kind.all))
+  expect_same_when_named(shuffled(each(pyramid(), head()), each(0, 1, 2)).mesh, each(Kind.all))
 }
 
 test "it does on a crumpled disk too" (seed: u16, steps: u8, kind: Kind) {
@@ -122,8 +108,7 @@ test "it does on a crumpled disk too" (seed: u16, steps: u8, kind: Kind) {
 }
 
 test "a slip is refused with the vertex that's at fault" (order: u16, kind: Kind) {
-  mesh = in_order(order, hexagon())
-  at = List.filled_by(8, vertex => moved(mesh, vertex))
+  Shuffled { mesh, indexes: at } = shuffled(hexagon(), order)
   expect flatten.onto(mesh, :square, kind, [at[1], at[2], at[0], at[5]]) fails :bad_corners(
     :off_border(vertex)
   ) and vertex == at[0]
@@ -180,7 +165,7 @@ test "a fault in the mesh is reported whatever is named" (
   outline: Outline,
   kind: Kind,
 ) {
-  ring = in_order(order, cells(3, 3, (x, y) => (x, y) != (1, 1)))
+  ring = shuffled(cells(3, 3, (x, y) => (x, y) != (1, 1)), order).mesh
   for named in [corners_at(ring, [(0, 0), (3, 0), (3, 3), (0, 3)]), [99; 4], [0, 1, 3, 2]] {
     expect flatten.onto(ring, outline, kind, named) fails :not_a_disk(counts)
       and counts == Topology { pieces: 1, borders: 2, handles: 0 }

@@ -5,7 +5,7 @@ import ./model_solve { thinnest }
 import ./rules { enclosed_area, even_beside_plain, expect_sound_map }
 import ./samples {
   cells, comb, crumpled_for, head, jagged, mesh_of, piled_up, pyramid, relisted, revolved, sheet,
-  tube, without_ears,
+  sheet_with_collapsed_face, tube, without_ears,
 }
 
 test "a pyramid and a rectangle are no worse, with the same corners" {
@@ -55,13 +55,9 @@ test "so is that of a patch whose vertices pile up" (picks: [u8; 25], outline: O
 }
 
 test "a face with no area on the surface is far higher than a rounding error in an even map" {
-  whole = sheet(4, 4, (x, y) => vec3(x, y, x * y))
-  [a, b, c] = whole.faces[each(0..32)]
-  var vertices = copy whole.vertices
-  vertices[a] = vertices[b].mix(vertices[c], each(0.0, 0.5))
-  if each(false, true) { vertices[c] = vertices[a] }
-  map = even_beside_plain(mesh_of(vertices, whole.faces), each(Outline.all))
-  expect thinnest(whole, map.points().filter_map(flat => flat)) > 1e-12
+  mesh = sheet_with_collapsed_face(each(0..32), each(0.0, 0.5), moves_last: each(false, true))
+  map = even_beside_plain(mesh, each(Outline.all))
+  expect thinnest(mesh, map.points().filter_map(flat => flat)) > 1e-12
 }
 
 test "a finger is evened out, however it's listed" {

@@ -3,7 +3,9 @@ import random
 import vectors { Vec3, vec3 }
 import ./answers { refusal_text }
 import ./rules { expect_sound_plain }
-import ./samples { crumpled, joined, mesh_of, piled_up, revolved, sheet, star, torus_faces, tube }
+import ./samples {
+  comb, crumpled, joined, mesh_of, piled_up, revolved, sheet, star, torus_faces, tube, without_ears,
+}
 
 test "each refusal says what's wrong" {
   expect refusal_text(joined(torus_faces()[1..]), each(Outline.all))
@@ -99,14 +101,8 @@ test "a disk is refused just when some of its faces are turned over and some are
   expect_winding_checked(disk, disk.faces.map(_ => rng.float() < chance))
 }
 
-// A flat bar with six teeth, each of which is two cells wide and `length` times as long.
-fn comb(length: Size) -> Mesh {
-  whole = sheet(22, 10 + 2 * length, (x, y) => vec3(22.0 * x, F64(10 + 2 * length) * y, 0.0))
-  mesh_of(whole.vertices, whole.faces.filter(face => face[0] / 23 < 10 or face[0] % 23 % 4 < 2))
-}
-
 test "a flat comb with long teeth is too squeezed on the square, and still fits the circle" {
-  (short, long) = (flatten.split_chords(comb(5)).mesh, flatten.split_chords(comb(12)).mesh)
+  (short, long) = (without_ears(comb(10, back_width: 10)), without_ears(comb(24, back_width: 10)))
   expect_sound_plain(short, flatten.onto(short, :square), :square)
   expect flatten.onto(long, :square) fails :folded(_)
   expect_sound_plain(long, flatten.onto(long, :circle), :circle)
@@ -126,7 +122,7 @@ test "an even map has the plain one's other refusals" {
 
 test "both maps refuse a comb that still has its ears, and a finger with no tip" {
   kind = each(Kind.all)
-  expect flatten.onto(samples.comb(each(10, 24)), :square, kind) fails :too_many_ears(7)
+  expect flatten.onto(comb(each(10, 24)), :square, kind) fails :too_many_ears(7)
   open = mesh_of(tube(8).vertices, tube(8).faces.filter(face => not face.has(0)))
   expect flatten.onto(open, each(Outline.all), kind) fails :not_a_disk(counts)
     and counts == Topology { pieces: 1, borders: 2, handles: 0 }

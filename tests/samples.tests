@@ -1,5 +1,6 @@
 // Meshes that the tests share.
-import flatten { Face, Mesh, Outline }
+import arrays
+import flatten { Corners, Face, Mesh, Outline }
 import math { tau }
 import random
 import vectors { Vec3, vec3 }
@@ -41,6 +42,17 @@ pub fn sheet(columns: Size, rows: Size, position: fn(F64, F64) -> Vec3<F64>) -> 
   })
 
   mesh_of(vertices, grid_faces(columns, rows, (x, y) => y * (columns + 1) + x))
+}
+
+// A curved sheet of 32 faces. One has no area, since its first corner has moved `along` the
+// opposite side, from 0 to 1. With `moves_last`, its last corner has moved there too.
+pub fn sheet_with_collapsed_face(face: Int, along: F64, moves_last: Bool = false) -> Mesh {
+  whole = sheet(4, 4, (x, y) => vec3(x, y, x * y))
+  [a, b, c] = whole.faces[face]
+  var vertices = copy whole.vertices
+  vertices[a] = vertices[b].mix(vertices[c], along)
+  if moves_last { vertices[c] = vertices[a] }
+  mesh_of(vertices, whole.faces)
 }
 
 // Rings around vertex 0. `profile` gives a ring's radius and height, from its number.
@@ -145,14 +157,16 @@ pub fn head() -> Mesh {
   revolved(24, 15, ring => ((10.0 * ring).to_radians().sin(), (10.0 * ring).to_radians().cos()))
 }
 
-// A tube of radius 1, with rings half a unit apart and a flat fan at one end.
-pub fn tube(length: Size, spokes: Size = 16) -> Mesh {
-  revolved(spokes, 2 * length + 1, ring => (1.0, max(ring - 1.0, 0.0) / 2.0))
+// A tube of radius 1, closed by a flat fan at z = 0. Its rings are half a unit apart, unless it's
+// given another number of rows of faces.
+pub fn tube(length: Size, spokes: Size = 16, rows: Size? = none) -> Mesh {
+  count = rows else (2 * length)
+  revolved(spokes, count + 1, ring => (1.0, max(ring - 1.0, 0.0) * F64(length) / F64(count)))
 }
 
-// A back of 22 by 2 cells, with six teeth that are 2 cells wide.
-pub fn comb(tooth_length: Size) -> Mesh {
-  cells(22, 2 + tooth_length, (x, y) => y < 2 or x % 4 < 2)
+// A back that's 22 cells long, with six teeth that are 2 cells wide.
+pub fn comb(tooth_length: Size, back_width: Size = 2) -> Mesh {
+  cells(22, back_width + tooth_length, (x, y) => y < back_width or x % 4 < 2)
 }
 
 // The cells whose centers are inside a circle.
@@ -166,19 +180,37 @@ pub fn without_ears(mesh: Mesh) -> Mesh {
   split.mesh
 }
 
-// The same patch in other units, with its vertices, its faces and their corners in another order.
-// The units differ by up to `decades` powers of ten.
-pub fn relisted(mesh: Mesh, seed: u16, decades: F64 = 100.0) -> Mesh {
-  var rng = random.new(seed), places = List.filled_by(mesh.vertices.size, vertex => vertex)
-  rng.shuffle(edit places)
+// A patch with its vertices, its faces and their corners in another order. `indexes` has the new
+// index of each of the original's vertices.
+pub data Shuffled { mesh: Mesh, indexes: List<Int> }
+
+// The mesh as it is for order 0, and otherwise shuffled, with the same positions.
+pub fn shuffled(mesh: Mesh, order: u16) -> Shuffled {
+  if order != 0 { return shuffle_and_scale(mesh, order, decades: 0.0) }
+  Shuffled { mesh, indexes: List.filled_by(mesh.vertices.size, vertex => vertex) }
+}
+
+// The new indexes of four of the original's vertices.
+pub fn Shuffled.corners(self, original: Corners) -> Corners {
+  arrays.map(original, vertex => @indexes[vertex])
+}
+
+// The same patch in another order, and in units that differ by up to 100 powers of ten.
+pub fn relisted(mesh: Mesh, seed: u16) -> Mesh {
+  shuffle_and_scale(mesh, seed, decades: 100.0).mesh
+}
+
+fn shuffle_and_scale(mesh: Mesh, seed: u16, decades: F64) -> Shuffled {
+  var rng = random.new(seed), indexes = List.filled_by(mesh.vertices.size, vertex => vertex)
+  rng.shuffle(edit indexes)
   unit = 10.0.pow(2.0 * decades * rng.float() - decades)
   var vertices = copy mesh.vertices, faces = copy mesh.faces
-  for vertex, place in places { vertices[place] = mesh.vertices[vertex].scale(unit) }
+  for vertex, index in indexes { vertices[index] = mesh.vertices[vertex].scale(unit) }
   for edit face in faces {
     k = rng.below(3)
-    face = [places[face[k]], places[face[(k + 1) % 3]], places[face[(k + 2) % 3]]]
+    face = [indexes[face[k]], indexes[face[(k + 1) % 3]], indexes[face[(k + 2) % 3]]]
   }
 
   rng.shuffle(edit faces)
-  mesh_of(vertices, faces)
+  Shuffled { mesh: mesh_of(vertices, faces), indexes }
 }

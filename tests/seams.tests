@@ -4,7 +4,7 @@ import random
 import vectors { vec2, vec3 }
 import ./answers { corners_of, point }
 import ./rules { even_beside_plain }
-import ./samples { grid_faces, mesh_of, relisted }
+import ./samples { grid_faces, mesh_of, shuffled }
 
 // A rectangle at z = 0, with its own corners counterclockwise from (0, 0).
 data Label { mesh: Mesh, corners: Corners }
@@ -18,19 +18,9 @@ fn grid(columns: [F64], rows: [F64]) -> Label {
   }
 }
 
-// The label as it is for order 0, and otherwise shuffled.
-fn Label.in_order(self, order: u16) -> Label {
-  if order == 0 { return self }
-
-  // Positions can't tell a seam's vertices apart, so this shuffles their indexes.
-  indexes = List.filled_by(@mesh.vertices.size, vertex => vec3(F64(vertex), 0.0, 0.0))
-  shuffled = relisted(mesh_of(indexes, @mesh.faces), order, decades: 0.0)
-  sources = shuffled.vertices.map(index => index.x.to_int() else panic("it's an index"))
-  [a, b, c, d] = @corners.filter_map(corner => sources.find(corner)) else panic("none is lost")
-  Label {
-    mesh: mesh_of(sources.map(vertex => @mesh.vertices[vertex]), shuffled.faces),
-    corners: [a, b, c, d],
-  }
+fn Label.shuffled(self, order: u16) -> Label {
+  listing = shuffled(@mesh, order)
+  Label { mesh: listing.mesh, corners: listing.corners(@corners) }
 }
 
 // Gives each x and y an error of up to `error`, and each z one of up to `lift`.
@@ -62,7 +52,7 @@ fn doubled_column(gap: F64) -> Label {
 
 test "a doubled column doesn't warp a label" (order: u16) {
   for gap in gaps {
-    label = doubled_column(gap).in_order(order)
+    label = doubled_column(gap).shuffled(order)
     map = label.expect_just_scaled()
     expect map.overall_stretch().is_near(1.458, 0.001)
     expect map.to_surface(vec2(0.5, 0.5)) is some(spot)
@@ -74,7 +64,7 @@ test "a doubled column doesn't warp a label" (order: u16) {
 test "nor do two seams that cross" (order: u16) {
   for gap in gaps {
     label = grid([0.0, 1.0, 1.0 + gap, 16.0], [0.0, 0.5, 0.5 + gap, 4.0])
-    _ = label.in_order(order).expect_just_scaled()
+    _ = label.shuffled(order).expect_just_scaled()
   }
 }
 
@@ -89,13 +79,13 @@ test "nor does one doubled vertex" (order: u16) {
       [3, 0, 4],
       [0, 5, 4],
     ])
-    _ = Label { mesh, corners: [0, 1, 2, 3] }.in_order(order).expect_just_scaled()
+    _ = Label { mesh, corners: [0, 1, 2, 3] }.shuffled(order).expect_just_scaled()
   }
 }
 
 test "nor does rounding along a seam" (seed: u32, order: u16) {
   for error in [1e-14, 1e-6] {
-    _ = doubled_column(0.0).rounded(error, seed).in_order(order).expect_just_scaled()
+    _ = doubled_column(0.0).rounded(error, seed).shuffled(order).expect_just_scaled()
   }
 }
 
@@ -174,12 +164,12 @@ test "a flat label is just scaled, whatever its seams" (
   order: u16,
   error: u8,
 ) {
-  _ = seamed(seams, seed).rounded(any_error(error), seed).in_order(order).expect_just_scaled()
+  _ = seamed(seams, seed).rounded(any_error(error), seed).shuffled(order).expect_just_scaled()
 }
 
 test "it is where rounding flips a stray vertex's sliver, or tangles some knots and not others" {
   _ = seamed(:doubled_vertices, 2206001152).rounded(1e-6, 2206001152).expect_just_scaled()
-  _ = seamed(:lines, 1277416887).rounded(1e-7, 1277416887).in_order(404).expect_just_scaled()
+  _ = seamed(:lines, 1277416887).rounded(1e-7, 1277416887).shuffled(404).expect_just_scaled()
 }
 
 fn Label.expect_own_corners(self) {
@@ -196,12 +186,12 @@ test "a rounding error on its side doesn't cost a label a corner" (order: u16) {
   var vertices = copy stitched().mesh.vertices
   vertices[4].y = 1e-15
   label = Label { mesh: mesh_of(vertices, stitched().mesh.faces), corners: [0, 9, 29, 20] }
-  label.in_order(order).expect_own_corners()
+  label.shuffled(order).expect_own_corners()
 }
 
 test "nor do errors all over it" (seed: u32, order: u16) {
   for error in [1e-14, 1e-6] {
-    stitched().rounded(error, seed).in_order(order).expect_own_corners()
+    stitched().rounded(error, seed).shuffled(order).expect_own_corners()
   }
 }
 
@@ -214,7 +204,7 @@ test "any rectangle keeps its corners, with errors of up to a millionth of its s
 ) {
   width = [0.04, 4.0, 16.0, 400.0][shape % 4]
   error = any_error(pick) * min(width, 4.0)
-  exact = seamed(seams, seed, width).in_order(order)
+  exact = seamed(seams, seed, width).shuffled(order)
   chosen = corners_of(flatten.onto(exact.rounded(error, seed, lift: error).mesh, :square))
 
   // Of the vertices at a corner, the errors may bring any to the front.

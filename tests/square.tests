@@ -5,7 +5,10 @@ import ./answers { corners_of, point }
 import ./faces { all_sides, border_of }
 import ./model_solve { model_points }
 import ./rules { expect_sound_plain }
-import ./samples { crumpled, crumpled_for, grid_faces, joined, mesh_of, revolved, sheet, star }
+import ./samples {
+  crumpled, crumpled_for, grid_faces, joined, mesh_of, revolved, sheet, sheet_with_collapsed_face,
+  star,
+}
 
 test "a flat rectangle is just scaled, however long it is" {
   length = each(1.0, 3.0, 1000.0)
@@ -58,11 +61,7 @@ test "each side of a bent, uneven patch is spaced by its own lengths" {
 }
 
 test "a face with no area on the surface gets some in the square" {
-  whole = sheet(4, 4, (x, y) => vec3(x, y, x * y))
-  [a, b, c] = whole.faces[each(0..32)]
-  var vertices = copy whole.vertices
-  vertices[a] = vertices[b].mix(vertices[c], each(0.0, 0.5, 1.0))
-  mesh = mesh_of(vertices, whole.faces)
+  mesh = sheet_with_collapsed_face(each(0..32), each(0.0, 0.5, 1.0))
   expect_sound_plain(mesh, flatten.onto(mesh, :square), :square)
 }
 
