@@ -1,8 +1,14 @@
-import flatten { Mesh, Outline }
+// What a single lookup finds: which spot, and how far off it may look. Tests that go there and back
+// are in round_trips.tests.
+import flatten { FlatMap, Kind, Mesh, Outline, Spot }
 import random
-import vectors { vec2, vec3 }
+import vectors { Vec2, Vec3, vec2, vec3 }
 import extra/space/shapes
 import ./answers { point }
+import ./patches {
+  Patch, distance_to_edge, flat_at, flat_rounding, position_at, rounding, some_weights,
+  surveyed_hill,
+}
 import ./samples { crumpled, mesh_of, revolved, sheet }
 
 // 4 by 2, and standing upright at y = 10.
@@ -51,6 +57,11 @@ test "a position that's more patch widths away than a float can count is infinit
   expect map.to_flat(vec3(1e300, 1e300, 0.0)) is none
 }
 
+test "one that's only ten widths away is found, even if its distance overflows" {
+  map = flatten.onto(sheet(2, 2, (x, y) => vec3(1e308 + 2e307 * x, 2e307 * y, 0.0)), :square)
+  expect map.to_flat(vec3(-1e308, 0.0, 0.0))?.flat == vec2(0.0, 0.0)
+}
+
 test "each vertex is found from both sides, even deep in a sock" {
   mesh = revolved(12, 30, ring => (1.0, ring / 2.0))
   map = flatten.onto(mesh, each(Outline.all))
@@ -59,33 +70,6 @@ test "each vertex is found from both sides, even deep in a sock" {
       and (spot.flat - point(map, vertex)).length() < 1e-15
     expect map.to_surface(point(map, vertex)) is some(back)
       and (back.position - position).length() < 1e-8
-  }
-}
-
-test "every point of the square goes to the surface and comes home" (x: u8, y: u8) {
-  map = flatten.onto(revolved(9, 4, ring => (ring, ring.sin())), :square)
-  flat = vec2(F64(x) / 255.0, F64(y) / 255.0)
-  spot = map.to_surface(flat) else panic("the map fills the square")
-  home = map.to_flat(spot.position, within: 0.0) else panic("the spot is on the surface")
-  expect (home.flat - flat).length() < 1e-14
-  expect 0.0 <= home.flat.x <= 1.0 and 0.0 <= home.flat.y <= 1.0
-}
-
-test "a point of a crumpled surface goes to the map and comes home" (seed: u16, steps: u8) {
-  mesh = crumpled(seed, steps % 30)
-  map = flatten.onto(mesh, :circle)
-  var rng = random.new(seed)
-  for face, [a, b, c] in mesh.faces {
-    (s, t) = (rng.float(), [0.0, rng.float()][rng.below(2)])
-    position = mesh.vertices[a].mix(mesh.vertices[b], s).mix(mesh.vertices[c], t)
-    [p, q, r] = map.triangle(face)
-    spot = map.to_flat(position, within: 0.0) else panic("the position is on the surface")
-    expect (spot.flat - p.mix(q, s).mix(r, t)).length() < 1e-9
-    home = map.to_surface(spot.flat) else panic("the spot is on the map")
-
-    // A flat rounding error is magnified by the stretch.
-    stretch = max(map.stretches()[face].most, map.stretches()[home.face].most)
-    expect (home.position - position).length() < 1e-14 * (1.0 + stretch * map.scale())
   }
 }
 
@@ -122,11 +106,6 @@ test "a face with no area on the surface can still be looked up" {
     and (home.position - spot.position).length() < 1e-14
 }
 
-test "one that's only ten widths away is found, even if its distance overflows" {
-  map = flatten.onto(sheet(2, 2, (x, y) => vec3(1e308 + 2e307 * x, 2e307 * y, 0.0)), :square)
-  expect map.to_flat(vec3(-1e308, 0.0, 0.0))?.flat == vec2(0.0, 0.0)
-}
-
 test "a lookup is the same in any units" (left: i8, x: i8, y: i8, z: i8, within: u8) {
   // In the largest of these, an i8 reaches nearly to the end of the floats.
   unit = 1.5.ldexp(each(-1000, -500, 500, 1016))
@@ -138,4 +117,95 @@ test "a lookup is the same in any units" (left: i8, x: i8, y: i8, z: i8, within:
   })
 
   expect found[0].0 is not none and found[1] == found[0]
+}
+
+fn expect_agreement(mesh: Mesh, map: FlatMap, spot: Spot) {
+  expect map.triangle(spot.face)[..] == mesh.faces[spot.face].map(vertex => point(map, vertex))
+  expect spot.weights.all(weight => 0.0 <= weight <= 1.0)
+  expect (spot.weights[0] + spot.weights[1] + spot.weights[2]).is_near(1.0, 1e-15)
+  expect (spot.flat - flat_at(map, spot.face, spot.weights)).length() <= flat_rounding
+  expect (spot.position - position_at(mesh, spot.face, spot.weights)).length() <= rounding(mesh)
+}
+
+test "a point in any face finds a spot whose face, weights and addresses agree" (patch: Patch) {
+  mesh = patch.mesh()
+  map = flatten.onto(mesh, patch.outline, each(Kind.all))
+  var rng = random.new(patch.seed)
+  for face in 0..mesh.faces.size {
+    weights = some_weights(edit rng)
+    (flat, position) = (flat_at(map, face, weights), position_at(mesh, face, weights))
+    from_flat = map.to_surface(flat) else panic("the point is on the map")
+    expect_agreement(mesh, map, from_flat)
+    expect (from_flat.flat - flat).length() <= flat_rounding
+
+    from_surface = map.to_flat(position) else panic("there's no limit")
+    expect_agreement(mesh, map, from_surface)
+    expect (from_surface.position - position).length() <= rounding(mesh)
+  }
+}
+
+// How far a flat point is from the nearest face, which is 0 on the map.
+fn distance_to_map(map: FlatMap, flat: Vec2<F64>) -> F64 {
+  border = map.border().map(vertex => point(map, vertex))
+  var is_inside = true, least = F64.infinity()
+  for i, from in border {
+    to = border[(i + 1) % border.size]
+    if (to - from).cross(flat - from) < 0.0 { is_inside = false }
+    least = min(least, distance_to_edge(flat, from, to))
+  }
+
+  if is_inside { 0.0 } else { least }
+}
+
+test "so does any flat point, just if it's within the margin" (patch: Patch, x: i8, y: i8) {
+  mesh = patch.mesh()
+  map = flatten.onto(mesh, patch.outline, each(Kind.all))
+  flat = vec2(0.5 + F64(x) / 100.0, 0.5 + F64(y) / 100.0)
+  distance = distance_to_map(map, flat)
+  spot = map.to_surface(flat, within: distance) else panic("the point is within the margin")
+  expect_agreement(mesh, map, spot)
+  expect (spot.flat - flat).length().is_near(distance, flat_rounding)
+  if distance > 1e-11 {
+    expect map.to_surface(flat, within: distance - 1e-11) is none
+  }
+}
+
+test "so does a position that's off the surface" (patch: Patch, x: i8, y: i8, z: i8) {
+  mesh = patch.mesh()
+  map = flatten.onto(mesh, patch.outline, each(Kind.all))
+  position = mesh.vertices[0] + vec3(F64(x), F64(y), F64(z)).scale(0.02 * patch.place.unit)
+  spot = map.to_flat(position) else panic("there's no limit")
+  expect_agreement(mesh, map, spot)
+
+  // The search is done around the position, and at unit size.
+  around = mesh.vertices.map(vertex => (vertex - position).scale(1.0 / patch.place.unit))
+  distances = mesh.faces.map(([a, b, c]) => {
+    shapes.closest_point_on_triangle(Vec3.zero(), around[a], around[b], around[c]).length()
+  })
+
+  distance = patch.place.unit * (distances.min() else panic("there are faces"))
+  allowed = rounding(mesh) + 1e-10 * patch.place.unit
+  expect (spot.position - position).length().is_near(distance, allowed)
+  expect map.to_flat(position, within: distance) == spot
+  if distance > allowed {
+    expect map.to_flat(position, within: distance - allowed) is none
+  }
+}
+
+test "the allowance for that is no more than the rounding of the patch's own coordinates" {
+  hill = flatten.onto(surveyed_hill(), :square)
+  expect hill.to_flat(vec3(500_000.0, 5_000_000.0, 300.0 + 3e-9), within: 0.0) is none
+
+  // All of this wall has the same x, so that's never rounded, however large it is.
+  wall = flatten.onto(sheet(2, 2, (x, y) => vec3(1e300, x, y)), :square)
+  expect wall.to_flat(vec3(1e300, 1.0, 0.5), within: 0.0) is not none
+  expect wall.to_flat(vec3(1e300, 1.0 + 1e-11, 0.5), within: 0.0) is none
+}
+
+test "where the steps between floats differ over a patch, the allowance is the widest of them" {
+  sign = each(1.0, -1.0)
+  map = flatten.onto(sheet(2, 2, (x, y) => vec3(sign * (1.0.ldexp(30) - 0.5 + x), y, 0.0)), :square)
+  (edge, step) = (sign * (1.0.ldexp(30) + 0.5), sign * 1.0.ldexp(-22))
+  expect map.to_flat(vec3(edge + step, 0.5, 0.0), within: 0.0) is not none
+  expect map.to_flat(vec3(edge + 2.0 * step, 0.5, 0.0), within: 0.0) is none
 }
