@@ -4,6 +4,7 @@ import random
 import vectors { Vec3, vec3 }
 import ./answers { refusal_text }
 import ./faces { border_of }
+import ./rules { even_with_corners }
 import ./samples { cells, round_label, tube, without_ears }
 
 const split_then_even = "call split_chords and then ask for the even map"
@@ -36,11 +37,12 @@ test "so is one with many ears" {
   expect flatten.onto(without_ears(mesh), :square, :even, named).overall_stretch() <= 1.6
 }
 
-test "a strip with its corners at one end is sent to the even map" {
-  (mesh, named) = (without_ears(cells(100, 2, (_, _) => true)), [1, 203, 202, 0])
+test "a long strip with its corners at one end is sent to the even map, which keeps them" {
+  (length, width, named) = each((100, 2, [1, 203, 202, 0]), (60, 3, [183, 122, 61, 0]))
+  mesh = without_ears(cells(length, width, (_, _) => true))
   expect flatten.onto(mesh, :square, corners: named) fails :folded(_)
   expect refusal_text(mesh, :square, corners: named)?.contains(even_or_cut) == true
-  expect flatten.onto(mesh, :square, :even, named).overall_stretch() <= 12.0
+  expect even_with_corners(mesh, named).overall_stretch() <= 12.0
 }
 
 type Length = Int where 1 <= it <= 80

@@ -42,11 +42,6 @@ fn expect_model_answer(mesh: Mesh) {
   for vertex, flat in expected { expect (point(map, vertex) - flat).length() < 1e-9 }
 }
 
-test "fine detail isn't taken for a seam, however small it is" {
-  mesh = revolved(8, 30, ring => (2.0.pow(ring), 2.0.pow(ring - 2.0)))
-  expect_sound_plain(mesh, flatten.onto(mesh, :circle), :circle)
-}
-
 test "the mesh's units and position make no difference" {
   map = flatten.onto(sheet(4, 4, (x, y) => vec3(0.0, x + y * y, y)), :circle)
   scale = 1.0.ldexp(each(-1060, -500, 0, 1022))

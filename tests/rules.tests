@@ -48,6 +48,14 @@ pub fn expect_sound_map(mesh: Mesh, map: FlatMap, outline: Outline) {
   }
 }
 
+// Returns the even map with these corners, once it's been checked. The plain one may be folded.
+pub fn even_with_corners(mesh: Mesh, named: Corners) -> FlatMap {
+  map = flatten.onto(mesh, :square, :even, named)
+  expect_sound_map(mesh, map, :square)
+  expect corners_of(map) == named
+  map
+}
+
 // Returns the even map of a patch that has a plain one, once it's been checked against that.
 pub fn even_beside_plain(mesh: Mesh, outline: Outline, corners: Corners? = none) -> FlatMap {
   plain = flatten.onto(mesh, outline, :plain, corners)

@@ -1,10 +1,10 @@
-// Flat labels whose vertices nearly or exactly coincide, as cutting and stitching leave them.
+// Labels whose vertices nearly or exactly coincide, as cutting and stitching leave them.
 import flatten { Corners, Face, FlatMap, Kind, Mesh }
 import random
 import vectors { vec2, vec3 }
 import ./answers { corners_of, point }
-import ./rules { even_beside_plain }
-import ./samples { grid_faces, mesh_of, shuffled }
+import ./rules { even_beside_plain, expect_sound_plain }
+import ./samples { grid_faces, mesh_of, revolved, sheet, shuffled }
 
 // A rectangle at z = 0, with its own corners counterclockwise from (0, 0).
 data Label { mesh: Mesh, corners: Corners }
@@ -86,6 +86,15 @@ test "nor does one doubled vertex" (order: u16) {
 test "nor does rounding along a seam" (seed: u32, order: u16) {
   for error in [1e-14, 1e-6] {
     _ = doubled_column(0.0).rounded(error, seed).shuffled(order).expect_just_scaled()
+  }
+}
+
+test "a rectangle with a repeated column of vertices is just scaled too" {
+  mesh = sheet(5, 4, (x, y) => vec3(5.0 * x - F64(Int(x > 0.5)), y, 0.0))
+  map = flatten.onto(mesh, :square)
+  for vertex, position in mesh.vertices {
+    // The edges with no length take up a few millionths of their sides.
+    expect (point(map, vertex) - vec2(position.x / 4.0, position.y)).length() < 1e-5
   }
 }
 
@@ -237,4 +246,36 @@ test "one does if a seam along its side is an ear that reaches into a corner's k
   )
 
   Label { mesh, corners: [0, 3, 4, 5] }.rounded(4e-6, seed).expect_own_corners()
+}
+
+// Lines of a grid from 0 to 1, unevenly spaced, some of which are repeated many times.
+fn grid_lines(edit rng: random.Rng) -> List<F64> {
+  var lines = List<F64>()
+  for line in [0.0, 0.1 + 0.3 * rng.float(), 0.6 + 0.3 * rng.float(), 1.0] {
+    lines.grow_by([1, 1, 1, 2, 3, 9][rng.below(6)], line)
+  }
+
+  lines
+}
+
+test "a rectangle keeps its own corners, whichever of its edges have no length" (seed: u32) {
+  var rng = random.new(seed)
+  (xs, ys) = (grid_lines(edit rng), grid_lines(edit rng))
+  length = [0.01, 1.0, 3.0, 100.0][rng.below(4)]
+  var vertices = ys.flat_map(y => xs.map(x => vec3(length * x, y, 0.0)))
+
+  // An inner vertex may move onto a neighbor too.
+  moved = (1 + rng.below(ys.size - 2)) * xs.size + 1 + rng.below(xs.size - 2)
+  step = [0, 1, xs.size, xs.size + 1][rng.below(4)] * [1, -1][rng.below(2)]
+  vertices[moved] = vertices[moved + step]
+
+  mesh = mesh_of(vertices, grid_faces(xs.size - 1, ys.size - 1, (x, y) => y * xs.size + x))
+  map = flatten.onto(mesh, :square)
+  corners = corners_of(map).map(vertex => (vertices[vertex].x, vertices[vertex].y))
+  expect [(0.0, 0.0), (length, 0.0), (length, 1.0), (0.0, 1.0)].all(own => corners.has(own))
+}
+
+test "fine detail isn't taken for a seam, however small it is" {
+  mesh = revolved(8, 30, ring => (2.0.pow(ring), 2.0.pow(ring - 2.0)))
+  expect_sound_plain(mesh, flatten.onto(mesh, :circle), :circle)
 }

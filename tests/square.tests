@@ -1,13 +1,11 @@
 import flatten { Mesh }
-import random
 import vectors { vec2, vec3 }
 import ./answers { corners_of, point }
 import ./faces { all_sides, border_of }
 import ./model_solve { model_points }
 import ./rules { expect_sound_plain }
 import ./samples {
-  crumpled, crumpled_for, grid_faces, joined, mesh_of, revolved, sheet, sheet_with_collapsed_face,
-  star,
+  crumpled, crumpled_for, joined, mesh_of, revolved, sheet, sheet_with_collapsed_face, star,
 }
 
 test "a flat rectangle is just scaled, however long it is" {
@@ -104,40 +102,4 @@ fn has_usable_corners(mesh: Mesh) -> Bool {
   }
 
   false
-}
-
-test "a rectangle with a repeated column of vertices is just scaled too" {
-  mesh = sheet(5, 4, (x, y) => vec3(5.0 * x - F64(Int(x > 0.5)), y, 0.0))
-  map = flatten.onto(mesh, :square)
-  for vertex, position in mesh.vertices {
-    // The edges with no length take up a few millionths of their sides.
-    expect (point(map, vertex) - vec2(position.x / 4.0, position.y)).length() < 1e-5
-  }
-}
-
-// Lines of a grid from 0 to 1, unevenly spaced, some of which are repeated many times.
-fn grid_lines(edit rng: random.Rng) -> List<F64> {
-  var lines = List<F64>()
-  for line in [0.0, 0.1 + 0.3 * rng.float(), 0.6 + 0.3 * rng.float(), 1.0] {
-    lines.grow_by([1, 1, 1, 2, 3, 9][rng.below(6)], line)
-  }
-
-  lines
-}
-
-test "a rectangle keeps its own corners, whichever of its edges have no length" (seed: u32) {
-  var rng = random.new(seed)
-  (xs, ys) = (grid_lines(edit rng), grid_lines(edit rng))
-  length = [0.01, 1.0, 3.0, 100.0][rng.below(4)]
-  var vertices = ys.flat_map(y => xs.map(x => vec3(length * x, y, 0.0)))
-
-  // An inner vertex may move onto a neighbor too.
-  moved = (1 + rng.below(ys.size - 2)) * xs.size + 1 + rng.below(xs.size - 2)
-  step = [0, 1, xs.size, xs.size + 1][rng.below(4)] * [1, -1][rng.below(2)]
-  vertices[moved] = vertices[moved + step]
-
-  mesh = mesh_of(vertices, grid_faces(xs.size - 1, ys.size - 1, (x, y) => y * xs.size + x))
-  map = flatten.onto(mesh, :square)
-  corners = corners_of(map).map(vertex => (vertices[vertex].x, vertices[vertex].y))
-  expect [(0.0, 0.0), (length, 0.0), (length, 1.0), (0.0, 1.0)].all(own => corners.has(own))
 }

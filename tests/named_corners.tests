@@ -4,7 +4,7 @@ import random
 import vectors { vec2, vec3 }
 import ./answers { corners_of, point, refusal_text }
 import ./faces { all_sides, border_of }
-import ./rules { even_beside_plain, expect_sound_map, expect_sound_plain }
+import ./rules { even_beside_plain, even_with_corners, expect_sound_plain }
 import ./samples {
   Shuffled, cells, comb, crumpled, crumpled_for, head, joined, mesh_of, piled_up, pyramid, revolved,
   round_label, sheet, shuffled, without_ears,
@@ -277,26 +277,13 @@ test "they will even if a side has no length" {
   expect_both_maps(wedge, each([0, 4, 24, 20], [0, 1, 2, 3]))
 }
 
-fn expect_even_map(mesh: Mesh, named: Corners) {
-  map = flatten.onto(mesh, :square, :even, named)
-  expect_sound_map(mesh, map, :square)
-  expect corners_of(map) == named
-}
-
-test "corners at one end of a long strip fold its plain map, and an even map keeps them" {
-  mesh = without_ears(cells(60, 3, (_, _) => true))
-  named = corners_at(mesh, [(0, 3), (0, 2), (0, 1), (0, 0)])
-  expect flatten.onto(mesh, :square, corners: named) fails :folded(_)
-  expect_even_map(mesh, named)
-}
-
 test "a pile of vertices along one side can fold it too" {
   // The pile holds its vertices so close together that floats can't keep one off the side.
   var picks = [u8(0); 25]
   (picks[7], picks[13], picks[15], picks[16]) = (1, 1, 3, 1)
   (mesh, named) = (without_ears(piled_up(picks)), [14, 19, 1, 2])
   expect flatten.onto(mesh, :square, corners: named) fails :folded(28)
-  expect_even_map(mesh, named)
+  _ = even_with_corners(mesh, named)
 }
 
 test "a patch whose vertices pile up gets its corners, if only in an even map" (
@@ -307,7 +294,7 @@ test "a patch whose vertices pile up gets its corners, if only in an even map" (
   named = any_corners(border_of(mesh.faces), choice)
   _ = flatten.onto(mesh, :square, corners: named) catch e {
     match e {
-      :folded(_) => expect_even_map(mesh, named)
+      :folded(_) => { _ = even_with_corners(mesh, named) }
       :no_area => expect flatten.onto(mesh, :square) fails :no_area
       else => fail e
     }
