@@ -99,6 +99,10 @@ test "a quilt of 900 buttons with 52 links each takes little work" {
 
 type Few = Int where 1 <= it <= 24
 
-test "so does any quilt, whatever its buttons' links" (columns: Few, rows: Few, stitches: Few) {
+test "any quilt takes little work, whatever its buttons' links" (
+  columns: Few,
+  rows: Few,
+  stitches: Few,
+) {
   expect_little_work(quilt(columns, rows, stitches))
 }

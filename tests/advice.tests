@@ -22,7 +22,7 @@ test "a round label is sent to split_chords, and on to the even map" {
   expect flatten.onto(split, :square, :even, named).overall_stretch() <= 1.2
 }
 
-test "so is one with many ears" {
+test "a round label with many ears is sent to split_chords, and on to the even map" {
   var faces = List<Face>()
   for level in 0..9 {
     step = 1 << level

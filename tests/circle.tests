@@ -1,3 +1,4 @@
+// Plain maps on the circle.
 import flatten { Mesh }
 import vectors { vec2, vec3 }
 import ./answers { point }
@@ -25,7 +26,7 @@ test "a crumpled disk lies where the model puts it" (seed: u16, steps: u8) {
   expect_model_answer(crumpled(seed, steps))
 }
 
-test "so does one whose thinnest face is about as high as a rounding error" {
+test "a disk whose thinnest face is about a rounding error high lies where the model puts it" {
   expect_model_answer(crumpled(0, 105))
 }
 

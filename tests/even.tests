@@ -8,7 +8,7 @@ import ./samples {
   sheet_with_collapsed_face, tube, without_ears,
 }
 
-test "a pyramid and a rectangle are no worse, with the same corners" {
+test "the even maps of a pyramid and a rectangle are no worse, and have the same corners" {
   _ = even_beside_plain(each(pyramid(), cells(16, 4, (_, _) => true)), :square)
 }
 
@@ -47,7 +47,10 @@ test "a crumpled disk's even map is sound, and no worse" (seed: u16, steps: u8, 
   _ = even_beside_plain(crumpled_for(outline, seed, steps % 50), outline)
 }
 
-test "so is that of a patch whose vertices pile up" (picks: [u8; 25], outline: Outline) {
+test "the even map of a patch whose vertices pile up is sound, and no worse" (
+  picks: [u8; 25],
+  outline: Outline,
+) {
   _ = even_beside_plain(piled_up(picks), outline) catch :no_area {
     expect flatten.onto(piled_up(picks), outline) fails :no_area
     expect flatten.onto(piled_up(picks), outline, :even) fails :no_area
@@ -88,7 +91,11 @@ test "a sock that's too long for a plain map gets an even one, whose round trips
 
 type Spokes = Int where 3 <= it <= 6
 
-test "so does a narrow one, however it's listed" (spokes: Spokes, seed: u16, outline: Outline) {
+test "a narrow sock that's too long for a plain map gets an even one, however it's listed" (
+  spokes: Spokes,
+  seed: u16,
+  outline: Outline,
+) {
   if spokes == 3 and outline is :square { return }
   expect even_in_place_of_folded(relisted(tube(45, spokes), seed), outline).overall_stretch() < 6.0
 }
@@ -104,10 +111,11 @@ test "the short comb reaches 3.6 in any order, unless its corners rule that out"
   expect_even_comb(seed)
 }
 
-test "they do when they're on the four teeth at one end (see NOTES.md)" {
+test "the short comb reaches 3.7 with its corners on the four teeth at one end" {
   expect_even_comb(each(6, 10))
 }
 
+// NOTES.md gives these two limits.
 fn expect_even_comb(seed: u16) {
   mesh = relisted(without_ears(comb(10)), seed)
   map = even_beside_plain(mesh, :square)
@@ -126,7 +134,7 @@ test "a crumpled disk that's in effect a long tube gets an even map" {
   expect even_in_place_of_folded(crumpled_for(outline, 0, 250), outline).overall_stretch() < 6.0
 }
 
-test "a shallow cone of slivers is improved too" {
+test "a shallow cone of slivers is evened out" {
   mesh = revolved(400, 2, ring => (ring, ring))
   expect even_beside_plain(mesh, :square).points() != flatten.onto(mesh, :square).points()
 }

@@ -57,7 +57,7 @@ test "a position that's more patch widths away than a float can count is infinit
   expect map.to_flat(vec3(1e300, 1e300, 0.0)) is none
 }
 
-test "one that's only ten widths away is found, even if its distance overflows" {
+test "a position that's only ten patch widths away is found, even if its distance overflows" {
   map = flatten.onto(sheet(2, 2, (x, y) => vec3(1e308 + 2e307 * x, 2e307 * y, 0.0)), :square)
   expect map.to_flat(vec3(-1e308, 0.0, 0.0))?.flat == vec2(0.0, 0.0)
 }
@@ -157,7 +157,11 @@ fn distance_to_map(map: FlatMap, flat: Vec2<F64>) -> F64 {
   if is_inside { 0.0 } else { least }
 }
 
-test "so does any flat point, just if it's within the margin" (patch: Patch, x: i8, y: i8) {
+test "a flat point finds the nearest spot just if that's within the margin" (
+  patch: Patch,
+  x: i8,
+  y: i8,
+) {
   mesh = patch.mesh()
   map = flatten.onto(mesh, patch.outline, each(Kind.all))
   flat = vec2(0.5 + F64(x) / 100.0, 0.5 + F64(y) / 100.0)
@@ -170,7 +174,12 @@ test "so does any flat point, just if it's within the margin" (patch: Patch, x: 
   }
 }
 
-test "so does a position that's off the surface" (patch: Patch, x: i8, y: i8, z: i8) {
+test "a position that's off the surface finds the nearest spot just if that's within the margin" (
+  patch: Patch,
+  x: i8,
+  y: i8,
+  z: i8,
+) {
   mesh = patch.mesh()
   map = flatten.onto(mesh, patch.outline, each(Kind.all))
   position = mesh.vertices[0] + vec3(F64(x), F64(y), F64(z)).scale(0.02 * patch.place.unit)
@@ -192,7 +201,7 @@ test "so does a position that's off the surface" (patch: Patch, x: i8, y: i8, z:
   }
 }
 
-test "the allowance for that is no more than the rounding of the patch's own coordinates" {
+test "to_flat allows no more than the rounding of the patch's own coordinates" {
   hill = flatten.onto(surveyed_hill(), :square)
   expect hill.to_flat(vec3(500_000.0, 5_000_000.0, 300.0 + 3e-9), within: 0.0) is none
 
@@ -202,7 +211,7 @@ test "the allowance for that is no more than the rounding of the patch's own coo
   expect wall.to_flat(vec3(1e300, 1.0 + 1e-11, 0.5), within: 0.0) is none
 }
 
-test "where the steps between floats differ over a patch, the allowance is the widest of them" {
+test "where the steps between floats differ over a patch, to_flat allows the widest of them" {
   sign = each(1.0, -1.0)
   map = flatten.onto(sheet(2, 2, (x, y) => vec3(sign * (1.0.ldexp(30) - 0.5 + x), y, 0.0)), :square)
   (edge, step) = (sign * (1.0.ldexp(30) + 0.5), sign * 1.0.ldexp(-22))

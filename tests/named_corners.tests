@@ -71,7 +71,7 @@ test "a hexagon's sides are spaced by length" (order: u16) {
   expect is_at(map, listing.indexes[0], 0.5, 0.5)
 }
 
-test "its corners needn't be evenly spread" (order: u16) {
+test "a hexagon's corners needn't be evenly spread" (order: u16) {
   listing = shuffled(hexagon(), order)
   (mesh, named) = (listing.mesh, listing.corners([1, 2, 3, 4]))
   map = flatten.onto(mesh, :square, corners: named)
@@ -103,7 +103,11 @@ test "naming the package's own choice gives exactly its map" {
   expect_same_when_named(shuffled(each(pyramid(), head()), each(0, 1, 2)).mesh, each(Kind.all))
 }
 
-test "it does on a crumpled disk too" (seed: u16, steps: u8, kind: Kind) {
+test "naming the package's own choice on a crumpled disk gives exactly its map" (
+  seed: u16,
+  steps: u8,
+  kind: Kind,
+) {
   expect_same_when_named(crumpled_for(:square, seed, steps % 50), kind)
 }
 
@@ -272,12 +276,12 @@ test "any corners in order will do once the chords are split" (seed: u16, steps:
   expect_both_maps(mesh, any_corners(border_of(mesh.faces), choice))
 }
 
-test "they will even if a side has no length" {
+test "corners in order will do even if a side has no length" {
   wedge = without_ears(sheet(4, 4, (x, y) => vec3(x * y, y, 0.0)))
   expect_both_maps(wedge, each([0, 4, 24, 20], [0, 1, 2, 3]))
 }
 
-test "a pile of vertices along one side can fold it too" {
+test "a pile of vertices along one side can fold a plain map, and an even map keeps its corners" {
   // The pile holds its vertices so close together that floats can't keep one off the side.
   var picks = [u8(0); 25]
   (picks[7], picks[13], picks[15], picks[16]) = (1, 1, 3, 1)

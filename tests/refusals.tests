@@ -41,14 +41,14 @@ test "a patch whose vertices pile up isn't refused, unless it has no area" (
   expect map.stretches().all(stretch => 0.0 <= stretch.least <= stretch.most < F64.infinity())
 }
 
-test "such a patch gets the same map when it faces the other way" (
+test "a patch whose vertices pile up gets the same map when it faces the other way" (
   picks: [u8; 25],
   outline: Outline,
 ) {
   expect_same_when_reflected(piled_up(picks), outline)
 }
 
-test "so does one that's all at one point but for two vertices" {
+test "a patch that's one point but for two vertices gets the same map when it faces the other way" {
   var picks = [u8(0); 25]
   (picks[18], picks[19]) = (16, 1)
   expect_same_when_reflected(piled_up(picks), each(Outline.all))
@@ -108,7 +108,7 @@ test "a flat comb with long teeth is too squeezed on the square, and still fits 
   expect_sound_plain(long, flatten.onto(long, :circle), :circle)
 }
 
-test "an even map has the plain one's other refusals" {
+test "an even map has the plain one's refusals, apart from folds" {
   mesh = each(
     joined(torus_faces()[1..]),
     joined([[0, 1, 2], [0, 3, 2]]),

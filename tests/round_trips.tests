@@ -60,7 +60,7 @@ test "a flat point comes home, with no margin, wherever the patch is" (patch: Pa
   }
 }
 
-test "on a hill, which never touches itself, it does so whichever face it comes to" (patch: Patch) {
+test "a flat point comes home by any face on a hill, which never touches itself" (patch: Patch) {
   mesh = Patch { ..patch, shape: :hill }.mesh()
   map = flatten.onto(mesh, patch.outline, each(Kind.all))
   least = map.stretches().map(stretch => stretch.least).min() else panic("there are faces")
@@ -73,7 +73,7 @@ test "on a hill, which never touches itself, it does so whichever face it comes 
   }
 }
 
-test "on a small hill in survey coordinates, that's to within a billionth of the map" {
+test "a flat point comes home to within a billionth on a small hill in survey coordinates" {
   map = flatten.onto(surveyed_hill(), :square)
   var rng = random.new(1)
   for _ in 0..500 {

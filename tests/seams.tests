@@ -61,14 +61,14 @@ test "a doubled column doesn't warp a label" (order: u16) {
   }
 }
 
-test "nor do two seams that cross" (order: u16) {
+test "two seams that cross don't warp a label" (order: u16) {
   for gap in gaps {
     label = grid([0.0, 1.0, 1.0 + gap, 16.0], [0.0, 0.5, 0.5 + gap, 4.0])
     _ = label.shuffled(order).expect_just_scaled()
   }
 }
 
-test "nor does one doubled vertex" (order: u16) {
+test "a doubled vertex doesn't warp a label" (order: u16) {
   for gap in gaps {
     points = [(0.0, 0.0), (16.0, 0.0), (16.0, 4.0), (0.0, 4.0), (1.0, 2.0), (1.0 + gap, 2.0)]
     mesh = mesh_of(points.map(((x, y)) => vec3(x, y, 0.0)), [
@@ -83,13 +83,13 @@ test "nor does one doubled vertex" (order: u16) {
   }
 }
 
-test "nor does rounding along a seam" (seed: u32, order: u16) {
+test "rounding along a seam doesn't warp a label" (seed: u32, order: u16) {
   for error in [1e-14, 1e-6] {
     _ = doubled_column(0.0).rounded(error, seed).shuffled(order).expect_just_scaled()
   }
 }
 
-test "a rectangle with a repeated column of vertices is just scaled too" {
+test "a rectangle with a repeated column of vertices is just scaled" {
   mesh = sheet(5, 4, (x, y) => vec3(5.0 * x - F64(Int(x > 0.5)), y, 0.0))
   map = flatten.onto(mesh, :square)
   for vertex, position in mesh.vertices {
@@ -176,7 +176,7 @@ test "a flat label is just scaled, whatever its seams" (
   _ = seamed(seams, seed).rounded(any_error(error), seed).shuffled(order).expect_just_scaled()
 }
 
-test "it is where rounding flips a stray vertex's sliver, or tangles some knots and not others" {
+test "a label is just scaled where rounding flips a sliver, or tangles some knots and not others" {
   _ = seamed(:doubled_vertices, 2206001152).rounded(1e-6, 2206001152).expect_just_scaled()
   _ = seamed(:lines, 1277416887).rounded(1e-7, 1277416887).shuffled(404).expect_just_scaled()
 }
@@ -198,7 +198,7 @@ test "a rounding error on its side doesn't cost a label a corner" (order: u16) {
   label.shuffled(order).expect_own_corners()
 }
 
-test "nor do errors all over it" (seed: u32, order: u16) {
+test "rounding errors all over a label don't cost it a corner" (seed: u32, order: u16) {
   for error in [1e-14, 1e-6] {
     stitched().rounded(error, seed).shuffled(order).expect_own_corners()
   }
@@ -223,7 +223,7 @@ test "any rectangle keeps its corners, with errors of up to a millionth of its s
   }
 }
 
-test "a long one does if one chord makes both of its ears, and cuts through a corner's knot" (
+test "a long rectangle keeps its corners if one chord makes both ears and cuts a corner's knot" (
   seed: u32,
 ) {
   // The lower right cell is cut the other way, so the only chord is at the upper left.
@@ -235,7 +235,9 @@ test "a long one does if one chord makes both of its ears, and cuts through a co
   expect label.corners.all(own => chosen.has(whole.mesh.vertices[own]))
 }
 
-test "one does if a seam along its side is an ear that reaches into a corner's knot" (seed: u32) {
+test "a rectangle keeps its corners if a seam on its side is an ear that reaches a corner's knot" (
+  seed: u32,
+) {
   // Vertex 6 is the other one at (0, 0), and the chord runs from there to vertex 2.
   xs = [0.0, 10.0, 12.0, 16.0, 16.0, 0.0, 0.0, 5.0, 8.0]
   ys = [0.0, 0.0, 0.0, 0.0, 4.0, 4.0, 0.0, 0.0, 2.0]

@@ -1,3 +1,4 @@
+// Plain maps on the square, whose corners the package chooses.
 import flatten { Mesh }
 import vectors { vec2, vec3 }
 import ./answers { corners_of, point }

@@ -38,7 +38,7 @@ test "the stretches are the extremes over all directions" (seed: u16, steps: u8,
   expect_true_stretches(mesh, flatten.onto(mesh, outline, each(Kind.all)))
 }
 
-test "so are those of a dome, and of a sock" {
+test "the stretches of a dome and of a sock are the extremes over all directions" {
   mesh = each(
     revolved(9, 4, ring => ((ring / 3.0).sin(), (ring / 3.0).cos())),
     revolved(6, 10, ring => (1.0, ring / 2.0)),
@@ -49,7 +49,7 @@ test "so are those of a dome, and of a sock" {
 // Whole coordinates would hide any rounding in a product, so the unit varies.
 type Tenths = Int where 1 <= it <= 40
 
-test "so are those of a patch whose vertices pile up" (
+test "the stretches of a patch whose vertices pile up are the extremes over all directions" (
   picks: [u8; 25],
   unit: Tenths,
   outline: Outline,
@@ -57,7 +57,7 @@ test "so are those of a patch whose vertices pile up" (
   expect_true_stretches_of_pile(picks, unit, outline)
 }
 
-test "so is that of a flat needle whose short edge has no length on the surface" {
+test "the stretch is right for a flat needle whose short edge has no length on the surface" {
   expect_true_stretches_of_pile(
     [4, 4, 4, 2, 9, 4, 2, 2, 4, 7, 9, 4, 11, 4, 7, 11, 3, 2, 3, 3, 0, 0, 0, 0, 12],
     each(1..=40),
@@ -119,7 +119,7 @@ test "a face that's a line or a point on the surface has no area, and no NaN" {
   expect line.anisotropy() == F64.infinity() and dot.anisotropy() == F64.infinity()
 }
 
-test "so does a line on a patch that's away from zero" {
+test "a face that's a line has no area on a patch that's away from zero" {
   corners = [vec3(0.1, 0.9, 0.0), vec3(0.3, 0.3, 0.0), vec3(0.7, 0.7, 0.0), vec3(1.9, 1.9, 0.0)]
   line = flatten.onto(mesh_of(corners, [[0, 1, 3], [1, 2, 3]]), :circle).stretches()[1]
   expect line.least == 0.0 and line.anisotropy() == F64.infinity()
@@ -135,14 +135,14 @@ test "a patch with no area at all is refused" {
 
 fn overall(mesh: Mesh, outline: Outline) -> F64 { flatten.onto(mesh, outline).overall_stretch() }
 
-test "the overall stretch of a pyramid, a rectangle and a square" {
+test "a pyramid, a rectangle and a square have their known overall stretches" {
   root = 2.0.sqrt()
   expect overall(pyramid(), :square).is_near(((root + 1.0 / root) / 2.0).sqrt(), 1e-12)
   expect overall(cells(16, 4, (_, _) => true), :square).is_near((17.0 / 8.0).sqrt(), 1e-12)
   expect overall(cells(8, 8, (_, _) => true), :square).is_near(1.0, 1e-12)
 }
 
-test "the overall stretch of deep and jagged patches" {
+test "deep and jagged patches have their known overall stretches" {
   expect overall(head(), :circle).to_fixed(2) == "2.69"
   expect overall(head(), :square).to_fixed(2) == "2.65"
   expect overall(tube(8), :circle).to_fixed(1) == "82.8"

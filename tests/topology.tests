@@ -145,7 +145,7 @@ test "the parts that were built in are counted however the faces are ordered and
   expect_known_counts(sheets, seed)
 }
 
-test "so is each mix of three parts on one piece, open or closed" {
+test "each mix of three parts on one piece is counted, whether it's open or closed" {
   surgeries: Surgeries = [each(Surgery.all), each(Surgery.all), each(Surgery.all)]
   expect_known_counts([Sheet { surgeries, is_closed: each(false, true) }], 0)
 }
@@ -201,7 +201,9 @@ test "every mesh on five vertices is a disk just when the definition says so" {
   }
 }
 
-test "so is a generated mesh on seven" (picks: List<u8>) {
+test "a generated mesh on seven vertices is a disk just when the definition says so" (
+  picks: List<u8>,
+) {
   possible = possible_faces(7)
   faces = picks.first_items(9).map(pick => possible[Int(pick) % possible.size])
   expect flatten.topology(joined(faces)).is_disk() == is_disk_by_definition(faces)
@@ -213,7 +215,11 @@ test "every mesh on five vertices has the counts that the model finds" {
   }
 }
 
-test "so does a heap of faces that may repeat, wound at random" (seed: u32, size: u8, spread: u8) {
+test "a heap of faces that may repeat, wound at random, has the counts that the model finds" (
+  seed: u32,
+  size: u8,
+  spread: u8,
+) {
   var rng = random.new(seed), vertices = List.filled_by(4 + spread % 6, vertex => vertex)
   faces = List.filled_by(size % 24, _ => {
     rng.shuffle(edit vertices)
@@ -242,12 +248,16 @@ fn tangled(seed: u16, steps: Size, merges: Size) -> List<Face> {
   faces
 }
 
-test "so does a disk that has been glued to itself" (seed: u16, steps: u8, merges: u8) {
+test "a disk that has been glued to itself has the counts that the model finds" (
+  seed: u16,
+  steps: u8,
+  merges: u8,
+) {
   faces = tangled(seed, 10 + steps % 30, merges % 8)
   expect flatten.topology(joined(faces)) == model_counts(faces)
 }
 
-test "those tangles have every kind of fault" {
+test "the sample disks that are glued to themselves have every kind of fault" {
   found = List.filled_by(100, seed => flatten.topology(joined(tangled(u16(seed), 30, 7))))
   expect found.any(counts => counts.pieces > 1) and found.any(counts => counts.handles > 0)
   expect found.any(counts => counts.twists > 0 and counts.branching_edges > 0)
