@@ -2,17 +2,12 @@
 import flatten { Corners, Face, FlatMap, Kind, Mesh, Outline, Topology }
 import random
 import vectors { vec2, vec3 }
-import ./answers { corners_of, point, refusal_text }
+import ./answers { corners_of, four, point, refusal_text }
 import ./faces { all_sides, border_of }
 import ./rules { even_beside_plain, even_with_corners, expect_sound_plain }
 import ./samples {
   Shuffled, cells, comb, crumpled, crumpled_for, head, joined, mesh_of, piled_up, pyramid, revolved,
   round_label, sheet, shuffled, without_ears,
-}
-
-fn four(vertices: [Int]) -> Corners {
-  [a, b, c, d] = vertices else panic("there are four corners")
-  [a, b, c, d]
 }
 
 fn vertex_at(mesh: Mesh, x: Int, y: Int) -> Int {

@@ -1,5 +1,4 @@
 // Meshes that the tests share.
-import arrays
 import flatten { Corners, Face, Mesh, Outline }
 import math { tau }
 import random
@@ -192,7 +191,8 @@ pub fn shuffled(mesh: Mesh, order: u16) -> Shuffled {
 
 // The new indexes of four of the original's vertices.
 pub fn Shuffled.corners(self, original: Corners) -> Corners {
-  arrays.map(original, vertex => @indexes[vertex])
+  [a, b, c, d] = original
+  [@indexes[a], @indexes[b], @indexes[c], @indexes[d]]
 }
 
 // The same patch in another order, and in units that differ by up to 100 powers of ten.
